@@ -1,0 +1,111 @@
+// The triangular grid, and the rhombuses that can lie on it.
+//
+// One family of grid lines is vertical, so that cubes stand upright, and every triangle points
+// either left or right.
+
+// A crossing of grid lines, `x` steps northeast and `y` steps north of the origin. These slanted
+// axes make every step the same sum wherever it starts. People use columns and rows instead.
+pub data Point { x: Int, y: Int }
+
+// Rows run level across the page, except that odd columns sit half a step higher.
+pub fn Point.at(column: Int, row: Int) -> Point {
+  claim result.x == column and result.row() == row
+
+  Point { x: column, y: row - column.floor_div(2) }
+}
+
+pub fn Point.row(self) -> Int { @y + @x.floor_div(2) }
+
+// The point as a plan writes it.
+pub Point is Shown {
+  fn text(self) -> Text { "{@x},{@row()}" }
+}
+
+pub table Direction | dx: Int | dy: Int {
+  n                 | 0       | 1
+  ne                | 1       | 0
+  se                | 1       | -1
+  s                 | 0       | -1
+  sw                | -1      | 0
+  nw                | -1      | 1
+}
+
+pub fn Point.step(self, direction: Direction) -> Point {
+  Point { x: @x + direction.dx, y: @y + direction.dy }
+}
+
+pub type Pointing = left | right
+
+// `base` is the lower end of the triangle's vertical side.
+pub data Triangle { base: Point, pointing: Pointing }
+
+pub fn Triangle.corners(self) -> [Point; 3] {
+  [@base, @base.step(:n), @base.step(if @pointing == :left { :nw } else { :ne })]
+}
+
+// A rhombus can lie three ways, and each way has its own wood: maple for the top of a cube, cherry
+// for its left face, and walnut for its right face.
+pub type Wood = maple | cherry | walnut
+
+// A rhombus, whose lowest corner on the page is `foot`.
+pub data Piece { wood: Wood, foot: Point }
+
+// Whether a piece lies on a triangle. The rules about floors are stated with this.
+pub spec fn covers(piece: Piece, triangle: Triangle) -> Bool {
+  dx = triangle.base.x - piece.foot.x
+  dy = triangle.base.y - piece.foot.y
+  match (piece.wood, triangle.pointing) {
+    (:cherry, :right) => dx == -1 and dy == 1
+    (:walnut, :left) => dx == 1 and dy == 0
+    else => dx == 0 and dy == 0
+  }
+}
+
+// The piece's half that points the given way.
+pub fn Piece.half(self, pointing: Pointing) -> Triangle {
+  claim result.pointing == pointing and covers(self, result)
+
+  base = match (@wood, pointing) {
+    (:cherry, :right) => @foot.step(:nw)
+    (:walnut, :left) => @foot.step(:ne)
+    else => @foot
+  }
+
+  Triangle { base, pointing }
+}
+
+pub fn Piece.halves(self) -> [Triangle; 2] { [@half(:left), @half(:right)] }
+
+// The only piece of this wood that could cover the triangle.
+pub fn Triangle.piece(self, wood: Wood) -> Piece {
+  claim result.wood == wood and covers(result, self)
+
+  foot = match (wood, @pointing) {
+    (:cherry, :right) => @base.step(:se)
+    (:walnut, :left) => @base.step(:sw)
+    else => @base
+  }
+
+  Piece { wood, foot }
+}
+
+// The neighbor with which the triangle would make a piece of this wood.
+pub fn Triangle.partner(self, wood: Wood) -> Triangle {
+  @piece(wood).half(if @pointing == :left { :right } else { :left })
+}
+
+// A piece's corners, seen as a face of a cube. `near` is the closest to the viewer and `far` the
+// furthest, and the short diagonal joins them.
+pub data Corners { near: Point, far: Point, sides: [Point; 2] }
+
+pub fn Piece.corners(self) -> Corners {
+  above = @foot.step(:n)
+  match @wood {
+    :maple => Corners { near: @foot, far: above, sides: [@foot.step(:nw), @foot.step(:ne)] }
+    :cherry => Corners { near: above, far: @foot.step(:nw), sides: [@foot, above.step(:nw)] }
+    :walnut => Corners { near: above, far: @foot.step(:ne), sides: [@foot, above.step(:ne)] }
+  }
+}
+
+// The corners in order around the piece.
+pub fn Corners.ring(self) -> [Point; 4] { [@near, @sides[0], @far, @sides[1]] }
