@@ -1,0 +1,103 @@
+// The edge of a floor: a closed walk along grid lines.
+import ./grid { Direction, Point, Triangle }
+
+// A stretch of an outline, which takes these steps in turn, `times` times over.
+pub data Walk { times: Size, steps: List<Direction> }
+
+pub type Flaw = too_short | not_closed(start: Point, end: Point) | touches_itself(Point)
+
+pub Flaw is Shown {
+  fn text(self) -> Text {
+    match self {
+      :too_short => "the outline needs at least three steps"
+      :not_closed(start, end) => "the outline starts at {start} but ends at {end}"
+      :touches_itself(point) => "the outline touches itself at {point}"
+    }
+  }
+}
+
+// Each point is one step from the next, the last is one step from the first, and none repeats.
+pub type Outline { pub readonly points: List<Point> } where points.size >= 3
+
+pub fn Outline.walk(start: Point, walks: [Walk]) -> Outline {
+  // This is found by arithmetic first, so that a mistyped length is refused without being walked.
+  end = end_of(start, walks)
+  if end != start { fail Flaw.not_closed(start, end) }
+
+  var visited = Set<Point>(), here = start
+  for walk in walks {
+    for _ in 0..walk.times {
+      for direction in walk.steps {
+        if not visited.add(here) { fail Flaw.touches_itself(here) }
+        here = here.step(direction)
+      }
+    }
+  }
+
+  if visited.size < 3 { fail Flaw.too_short }
+  Outline { points: visited.into_list() }
+}
+
+fn end_of(start: Point, walks: [Walk]) -> Point {
+  Point {
+    x: start.x + walks.sum(walk => walk.times * walk.steps.sum(step => step.dx)),
+    y: start.y + walks.sum(walk => walk.times * walk.steps.sum(step => step.dy)),
+  }
+}
+
+// The saw-toothed edge of `rows` rows of `across` whole cubes, which the plain tumbling pattern
+// fits exactly. Every second row is set half a cube to the right.
+pub fn Outline.room(across: Size, rows: Size) -> Outline {
+  require across >= 1, rows >= 1
+
+  var right_side: List<Direction> = [:n], left_side: List<Direction> = [:s]
+  for row in 1..rows {
+    right_side.extend([if row % 2 == 1 { :ne } else { :nw }, :n])
+  }
+
+  for row in reverse 1..rows {
+    left_side.extend([if row % 2 == 1 { :sw } else { :se }, :s])
+  }
+
+  walks = [
+    Walk { times: across, steps: [:se, :ne] },
+    Walk { times: 1, steps: right_side },
+    Walk { times: across, steps: [:nw, :sw] },
+    Walk { times: 1, steps: left_side },
+  ]
+
+  Outline.walk(Point.at(0, 1), walks) catch _ { panic("a room's edge is a simple loop") }
+}
+
+// The triangles inside, from left to right and bottom to top.
+//
+// Between two columns, the triangles make a strip, with slanted edges for rungs. Going up a strip,
+// the rungs that belong to the outline lead in and out by turns.
+pub fn Outline.triangles(self) -> List<Triangle> {
+  var crossings = List<(Int, Int)>()
+  for index, from in @points {
+    to = @points[(index + 1) % @points.size]
+    if from.x != to.x { crossings.push((min(from.x, to.x), from.y + to.y)) }
+  }
+
+  crossings.sort()
+
+  var triangles = List<Triangle>()
+  for index in 0..crossings.size by 2 {
+    (strip, way_in) = crossings[index]
+    (_, way_out) = crossings[index + 1]
+    for rung in way_in..way_out { triangles.push(triangle_above(strip, rung)) }
+  }
+
+  triangles
+}
+
+// A strip is numbered by its left column, and a rung by the sum of the `y` at its two ends.
+fn triangle_above(strip: Int, rung: Int) -> Triangle {
+  y = rung.floor_div(2)
+  if rung.floor_mod(2) == 0 {
+    Triangle { base: Point { x: strip, y }, pointing: :right }
+  } else {
+    Triangle { base: Point { x: strip + 1, y }, pointing: :left }
+  }
+}

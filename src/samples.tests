@@ -1,0 +1,61 @@
+// Outlines for the other modules' tests.
+import random
+import ./grid { Direction, Point, Triangle, Wood }
+import ./outline { Outline, Walk }
+
+pub fn polygon(sides: [(Size, Direction)]) -> Outline {
+  walks = sides.map(((times, direction)) => Walk { times, steps: [direction] })
+  Outline.walk(Point.at(0, 0), walks)
+}
+
+// Its lower left corner is 0,0.
+pub fn hexagon(side: Size) -> Outline {
+  polygon([(side, :se), (side, :ne), (side, :n), (side, :nw), (side, :sw), (side, :s)])
+}
+
+// A random patch of about `size` triangles, with the outline that goes around it. It's grown a
+// triangle at a time, or with `by_pairs` two at a time, which makes sure that it can be filled.
+pub fn patch(seed: Int, size: Int, by_pairs: Bool) -> (Outline, Set<Triangle>) {
+  var rng = random.new(seed)
+  first = Triangle { base: Point.at(0, 0), pointing: :right }
+  var triangles = Set.of([first, first.partner(:maple)])
+  var edge = outline_of(triangles) else panic("a rhombus has an outline")
+  while triangles.size < size {
+    added = random_neighbor(triangles.key_at(rng.below(triangles.size)), edit rng)
+    additions = Set.of([added, if by_pairs { random_neighbor(added, edit rng) } else { added }])
+    if triangles.has_any(additions) { continue }
+
+    grown = triangles.union(additions)
+    edge = outline_of(grown) else continue
+    triangles = grown
+  }
+
+  (edge, triangles)
+}
+
+fn random_neighbor(triangle: Triangle, edit rng: random.Rng) -> Triangle {
+  triangle.partner(Wood.all[rng.below(3)])
+}
+
+// Returns none unless the triangles have a single edge that doesn't touch itself.
+fn outline_of(triangles: Set<Triangle>) -> Outline? {
+  var sides = Set<(Point, Point)>()
+  for triangle in triangles {
+    var clockwise = triangle.corners()
+    if triangle.pointing == :left { clockwise.reverse() }
+    for index, from in clockwise {
+      to = clockwise[(index + 1) % 3]
+      if not sides.swap_remove((to, from)) { sides.add((from, to)) }
+    }
+  }
+
+  next = Map.of_pairs(sides.keys())
+  start = sides.key_at(0).0
+  var steps = List<Direction>(), here = start
+  for _ in 0..sides.size {
+    steps.push(try Direction.all.first_where(direction => here.step(direction) == next[here]))
+    here = next[here]
+  }
+
+  Outline.walk(start, [Walk { times: 1, steps }]) catch _ { none }
+}
