@@ -1,0 +1,44 @@
+// The place where a floor is to go: an outline, and the pieces that are already fixed in it.
+import ./grid { Piece, Triangle, covers }
+import ./outline { Outline }
+
+// `open` holds the triangles that are still to be covered.
+pub type Site {
+  pub readonly outline: Outline,
+  pub readonly triangles: Set<Triangle>,
+  pub readonly fixed: List<Piece>,
+  pub readonly open: Set<Triangle>,
+}
+  // A triangle inside is either open or under one fixed piece, and a triangle outside is neither.
+  claim every triangle: Triangle {
+    layers(@fixed, triangle) + Int(@open.has(triangle)) == Int(@triangles.has(triangle))
+  }
+
+// How many of the pieces lie on a triangle.
+pub spec fn layers(pieces: [Piece], triangle: Triangle) -> Int {
+  pieces.count(piece => covers(piece, triangle))
+}
+
+pub fn Site.new(take outline: Outline) -> Site {
+  triangles = Set.of(outline.triangles())
+  Site { outline, triangles, fixed: [], open: triangles }
+}
+
+pub table Misfit | message: Str {
+  outside        | "this piece isn't wholly inside the outline"
+  overlap        | "this piece overlaps another fixed piece"
+}
+
+pub fn Site.fix(edit self, piece: Piece) {
+  claim @fixed == if succeeds { old @fixed + [piece] } else { old @fixed }
+  claim identical(@triangles, old @triangles)
+
+  left = piece.half(:left)
+  right = piece.half(:right)
+  if not (@triangles.has(left) and @triangles.has(right)) { fail Misfit.outside }
+  if not (@open.has(left) and @open.has(right)) { fail Misfit.overlap }
+
+  @open.swap_remove(left)
+  @open.swap_remove(right)
+  @fixed.push(piece)
+}
