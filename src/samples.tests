@@ -2,6 +2,7 @@
 import random
 import ./grid { Direction, Point, Triangle, Wood }
 import ./outline { Outline, Walk }
+import ./site { Site }
 
 pub fn polygon(sides: [(Size, Direction)]) -> Outline {
   walks = sides.map(((times, direction)) => Walk { times, steps: [direction] })
@@ -58,4 +59,14 @@ fn outline_of(triangles: Set<Triangle>) -> Outline? {
   }
 
   Outline.walk(start, [Walk { times: 1, steps }]) catch _ { none }
+}
+
+// Tries to fix this many pieces at random. They may leave the site impossible.
+pub fn fix_at_random(edit site: Site, seed: Int, attempts: Int) {
+  var rng = random.new(seed)
+  for _ in 0..attempts {
+    triangle = site.triangles.key_at(rng.below(site.triangles.size))
+    piece = triangle.piece(Wood.all[rng.below(3)])
+    if piece.halves().all(half => site.open.has(half)) { site.fix(piece) }
+  }
 }
