@@ -1,0 +1,117 @@
+// Reads the text in which a parquet maker describes a floor. README.md gives the format.
+import ./grid { Direction, Piece, Point, Wood }
+import ./outline { Outline, Walk }
+import ./site { Site }
+
+pub data Plan { site: Site }
+
+// `line` is none if no one line is at fault.
+pub data Mistake { line: Int?, message: Text }
+
+pub Mistake is Shown {
+  fn text(self) -> Text {
+    if @line is some(line) { "line {line}: {@message}" } else { @message }
+  }
+}
+
+table Keyword | form: Str {
+  room        | "room ACROSS ROWS"
+  start       | "start COLUMN,ROW"
+  walk        | "walk TIMES DIRECTION..."
+  fix         | "fix WOOD COLUMN,ROW"
+}
+
+type Shape = room(across: Size, rows: Size) | walked(start: Point, walks: List<Walk>)
+
+// What the lines have said so far. Each piece is kept with its line number until there's an outline
+// to check it against, so that the two can come in either order.
+type Draft { shape: Shape? = none, fixed: List<(Int, Piece)> = [] }
+
+// Something wrong on the line that's being read.
+type Slip { message: Text }
+
+pub fn parse(text: Str) -> Plan {
+  var draft = Draft {}
+  for index, line in text.trim_prefix("\u{feff}").lines() {
+    draft.add(index + 1, line.cut('#').0.words().list()) catch slip {
+      fail Mistake { line: index + 1, message: slip.message }
+    }
+  }
+
+  var site = Site.new(draft.outline())
+  for (line, piece) in draft.fixed {
+    site.fix(piece) catch misfit { fail Mistake { line, message: misfit.message } }
+  }
+
+  Plan { site }
+}
+
+fn Draft.add(edit self, line: Int, words: [Str]) {
+  first = words.first() else return
+  keyword =
+    Keyword.from_name(first) else fail unexpected(first, one_of(Keyword.all.map(each => "{each}")))
+
+  match (keyword, words[1..]) {
+    (:room, [across, rows]) => @begin(:room(parse_count(across), parse_count(rows)))
+    (:start, [point]) => @begin(:walked(parse_point(point), []))
+    (:walk, [times, _, ..]) => {
+      @extend(Walk { times: parse_count(times), steps: words[2..].map(parse_direction) })
+    }
+    (:fix, [wood, foot]) => {
+      @fixed.push((line, Piece { wood: parse_wood(wood), foot: parse_point(foot) }))
+    }
+    else => fail Slip { message: "expected `{keyword.form}`" }
+  }
+}
+
+fn Draft.begin(edit self, take shape: Shape) {
+  if @shape is not none { fail Slip { message: "the plan already has an outline" } }
+  @shape = shape
+}
+
+fn Draft.extend(edit self, take walk: Walk) {
+  if edit @shape is some(:walked(_, walks)) {
+    walks.push(walk)
+  } else {
+    fail Slip { message: "`walk` needs a `start` before it" }
+  }
+}
+
+fn Draft.outline(self) -> Outline {
+  match @shape {
+    none => fail Mistake { line: none, message: "there's no outline: give a `room` or a `start`" }
+    some(:room(across, rows)) => Outline.room(across, rows)
+    some(:walked(start, walks)) => Outline.walk(start, walks) catch flaw {
+      fail Mistake { line: none, message: "{flaw}" }
+    }
+  }
+}
+
+// This leaves room in an Int for all the arithmetic that's done on a plan's numbers.
+const largest_number = 1_000_000_000
+
+fn parse_number(word: Str, lowest: Int) -> Int {
+  if word.to_int() is some(number) and lowest <= number <= largest_number { return number }
+  fail unexpected(word, "a whole number from {lowest} to {largest_number}")
+}
+
+fn parse_count(word: Str) -> Size { parse_number(word, 1) }
+
+fn parse_point(word: Str) -> Point {
+  (column, some(row)) = word.cut(',') else fail unexpected(word, "a point such as 4,7")
+  Point.at(parse_number(column, -largest_number), parse_number(row, -largest_number))
+}
+
+fn parse_direction(word: Str) -> Direction {
+  Direction.from_name(word) else fail unexpected(word, one_of(Direction.all.map(each => "{each}")))
+}
+
+fn parse_wood(word: Str) -> Wood {
+  Wood.from_name(word) else fail unexpected(word, one_of(Wood.all.map(each => "{each}")))
+}
+
+fn one_of(names: [Text]) -> Text { "one of {names.join(", ")}" }
+
+fn unexpected(word: Str, wanted: Str) -> Slip {
+  Slip { message: "expected {wanted}, but found \"{word}\"" }
+}

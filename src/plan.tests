@@ -1,0 +1,55 @@
+import ./samples { hexagon }
+
+fn complaint(text: Str) -> Text {
+  _ = parse(text) catch mistake { return "{mistake}" }
+  "accepted"
+}
+
+test "a plan has an outline and fixed pieces, in either order" {
+  site = parse("\u{feff}# A hall\r\nfix maple 1,1  # a plaque\n\n  room 2\t3").site
+  expect site.outline == Outline.room(2, 3)
+  expect site.fixed == [Piece { wood: :maple, foot: Point.at(1, 1) }]
+}
+
+test "a walk repeats its directions" {
+  sides = ["se", "ne", "n", "nw", "sw", "s"].map(side => "walk 4 {side}\n").join("")
+  expect parse("start 0,0\n{sides}").site.outline == hexagon(4)
+
+  teeth = "start 0,1\nwalk 3 se ne\nwalk 1 n\nwalk 3 nw sw\nwalk 1 s"
+  expect parse(teeth).site.outline == Outline.room(3, 1)
+}
+
+test "each mistake is explained" {
+  expect complaint("") == "there's no outline: give a `room` or a `start`"
+  expect complaint("\nrom 1 1").starts_with("line 2: expected one of room, start, walk, fix")
+  expect complaint("room 1") == "line 1: expected `room ACROSS ROWS`"
+  expect complaint("room 0 1")
+    == `line 1: expected a whole number from 1 to 1000000000, but found "0"`
+  expect complaint("room 1 1\nstart 0,0") == "line 2: the plan already has an outline"
+  expect complaint("room 1 1\nwalk 1 n") == "line 2: `walk` needs a `start` before it"
+  expect complaint("start 4") == `line 1: expected a point such as 4,7, but found "4"`
+  expect complaint("start 0,0\nwalk 2") == "line 2: expected `walk TIMES DIRECTION...`"
+  expect complaint("start 0,0\nwalk 2 e")
+    == `line 2: expected one of n, ne, se, s, sw, nw, but found "e"`
+  expect complaint("start -3,2\nwalk 2 n ne") == "the outline starts at -3,2 but ends at -1,5"
+  expect complaint("fix oak 1,1")
+    == `line 1: expected one of maple, cherry, walnut, but found "oak"`
+  expect complaint("room 1 1\nfix maple 1,2")
+    == "line 2: this piece isn't wholly inside the outline"
+  expect complaint("room 1 1\nfix maple 1,1\nfix maple 1,1")
+    == "line 3: this piece overlaps another fixed piece"
+}
+
+test "the largest numbers don't overflow" {
+  far = "start 1000000000,-1000000000\nwalk 1 n se sw"
+  expect complaint(far) == "accepted"
+  expect complaint("{far}\nwalk 1000000000 n n n").starts_with("the outline starts at")
+  expect complaint("start 9223372036854775807,0").starts_with("line 1: expected a whole number")
+}
+
+test "a damaged plan is read or refused, and never panics" (position: u8, new_byte: u8?) {
+  var bytes = copy "start 0,1\nwalk 3 se ne\nwalk 1 n\nwalk 3 nw sw\nwalk 1 s\nfix maple 1,1".bytes
+  index = Int(position) % bytes.size
+  if new_byte is some(byte) { bytes[index] = byte } else { bytes.truncate(index) }
+  _ = complaint(bytes.utf8_lossy())
+}
