@@ -1,0 +1,82 @@
+// Where things go on an SVG page, which has the floor above and a legend below.
+import markup
+import ./grid { Piece, Point, Triangle }
+import ./outline { Outline }
+
+// With sides of 30 units, the columns are 25.98 apart, so whole numbers are accurate enough.
+const column_width = 26
+const half_step = 15
+
+// A position or an offset on the page, where `y` grows downward.
+pub data Spot { x: Int, y: Int }
+
+pub fn spot_of(point: Point) -> Spot {
+  Spot { x: column_width * point.x, y: -half_step * (2 * point.y + point.x) }
+}
+
+// The legend is laid out in a box of this size, which is then scaled to the page's width.
+const legend_width = 720
+const legend_height = 48
+
+// `origin` is where the point 0,0 is drawn, which may be off the page.
+pub type Page { origin: Spot, width: Int, legend_top: Int }
+
+pub fn Page.around(outline: Outline) -> Page {
+  spots = outline.points.map(spot_of)
+  (left, right) = extent(spots.map(spot => spot.x))
+  (top, bottom) = extent(spots.map(spot => spot.y))
+  margin = 45 + max(right - left, bottom - top) / 40
+  width = max(right - left + 2 * margin, legend_width)
+  Page {
+    origin: Spot { x: (width - left - right) / 2, y: margin - top },
+    width,
+    legend_top: bottom - top + 2 * margin,
+  }
+}
+
+// The least and the greatest.
+pub fn extent(values: [Int]) -> (Int, Int) {
+  (values.min() else panic("no values"), values.max() else panic("no values"))
+}
+
+pub fn Page.spot(self, point: Point) -> Spot {
+  spot = spot_of(point)
+  Spot { x: @origin.x + spot.x, y: @origin.y + spot.y }
+}
+
+// Path data for a closed shape.
+pub fn Page.path_around(self, corners: [Point]) -> Text {
+  polygon(corners.map(corner => @spot(corner)))
+}
+
+pub fn polygon(corners: [Spot]) -> Text {
+  "M{corners.map(corner => "{corner.x} {corner.y}").join("L")}Z"
+}
+
+// An entry in the legend. Its swatch is drawn upward from 0,0.
+pub data Entry { swatch: Html, label: Text }
+
+pub fn Page.svg(self, title: Str, layers: [Html], legend: [Entry]) -> Text {
+  var entries = List<Html>()
+  for index, entry in legend {
+    x = 70 + index * (legend_width - 80) / legend.size
+    entries.push("""
+      <g transform="translate({x} 32) scale(0.7)">{entry.swatch}</g>
+      <text x="{x + 28}" y="26">{entry.label}</text>
+
+      """)
+  }
+
+  scale = F64(@width) / F64(legend_width)
+  height = @legend_top + (legend_height * @width).ceil_div(legend_width)
+  document: Html = """
+    <svg xmlns="http://www.w3.org/2000/svg" viewBox="0 0 {@width} {height}" font-family="Georgia, serif" stroke-linejoin="round">
+    <title>{title}</title>
+    <rect width="{@width}" height="{height}" fill="#f7f2e8"/>
+    {layers}<g transform="translate(0 {@legend_top}) scale({scale.to_fixed(4)})" font-size="15" fill="#33241a">
+    {entries}</g>
+    </svg>
+
+    """
+  document.xml()
+}
