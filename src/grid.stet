@@ -36,6 +36,10 @@ pub fn Point.step(self, direction: Direction) -> Point {
 
 pub type Pointing = left | right
 
+pub fn Pointing.opposite(self) -> Pointing {
+  if self == :left { :right } else { :left }
+}
+
 // `base` is the lower end of the triangle's vertical side.
 pub data Triangle { base: Point, pointing: Pointing }
 
@@ -90,9 +94,7 @@ pub fn Triangle.piece(self, wood: Wood) -> Piece {
 }
 
 // The neighbor with which the triangle would make a piece of this wood.
-pub fn Triangle.partner(self, wood: Wood) -> Triangle {
-  @piece(wood).half(if @pointing == :left { :right } else { :left })
-}
+pub fn Triangle.partner(self, wood: Wood) -> Triangle { @piece(wood).half(@pointing.opposite()) }
 
 // A piece's corners, seen as a face of a cube. `near` is the closest to the viewer and `far` the
 // furthest, and the short diagonal joins them.

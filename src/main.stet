@@ -3,6 +3,7 @@ import cli
 import error
 import io
 import system
+import ./diagram
 import ./grid { Wood }
 import ./pairing { pair }
 import ./parquet
@@ -49,7 +50,13 @@ fn run(options: Options) {
       write_picture(options, parquet.draw(floor))
       io.print_error(Wood.all.map(wood => "{wood}: {floor.count(wood)}").join("\n"))
     }
-    :impossible(_) => fail Failure { exit_code: exit_impossible, message: "no floor fits" }
+    :impossible(shortage) => {
+      write_picture(options, diagram.draw(site, shortage))
+      fail Failure {
+        exit_code: exit_impossible,
+        message: "no floor fits: {diagram.describe(shortage)}",
+      }
+    }
   }
 }
 

@@ -21,9 +21,13 @@ test "the picture is printed or saved, and the counts are reported" with scenari
   })
 }
 
-test "an impossible outline exits with 1" with scenarios {
+test "an impossible outline exits with 1, and is explained in words and a picture" with scenarios {
   with_tool(() => {
-    expect run_command("-", input: "start 0,0\nwalk 1 n se sw") == refusal(1, "no floor fits")
+    expect run_command("- -o why.svg", input: "start 0,0\nwalk 1 n se sw") == refusal(
+      1,
+      "no floor fits: the triangle with corners 0,0 0,1 1,0 has no free neighbor to pair with",
+    )
+    expect (read_file("why.svg") else "").contains("need a partner: 1")
   })
 }
 
