@@ -1,7 +1,9 @@
-// Outlines for the other modules' tests.
+// Outlines and floors for the other modules' tests.
 import random
+import ./floor { Floor }
 import ./grid { Direction, Point, Triangle, Wood }
 import ./outline { Outline, Walk }
+import ./pairing { pair }
 import ./site { Site }
 
 pub fn polygon(sides: [(Size, Direction)]) -> Outline {
@@ -68,5 +70,33 @@ pub fn fix_at_random(edit site: Site, seed: Int, attempts: Int) {
     triangle = site.triangles.key_at(rng.below(site.triangles.size))
     piece = triangle.piece(Wood.all[rng.below(3)])
     if piece.halves().all(half => site.open.has(half)) { site.fix(piece) }
+  }
+}
+
+pub fn any_floor(site: Site) -> Floor {
+  :filled(floor) = pair(site) else panic("the site can be filled")
+  floor
+}
+
+// One of the outline's floors, stirred by random flips.
+pub fn random_floor(edge: Outline, seed: Int) -> Floor {
+  var floor = any_floor(Site.new(edge)), rng = random.new(seed)
+  for _ in 0..rng.below(20 * floor.site.triangles.size) {
+    center = floor.site.triangles.key_at(rng.below(floor.site.triangles.size)).base
+    _ = floor.flip(center, :add_cube) or floor.flip(center, :remove_cube)
+  }
+
+  floor
+}
+
+pub type Kind = room | hexagon | patch
+
+// A small outline that can be filled.
+pub fn fillable(kind: Kind, seed: Int) -> Outline {
+  var rng = random.new(seed)
+  match kind {
+    :room => Outline.room(rng.between(1, 6), rng.between(1, 6))
+    :hexagon => hexagon(rng.between(1, 5))
+    :patch => patch(seed, rng.below(60), by_pairs: true).0
   }
 }

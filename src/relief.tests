@@ -1,0 +1,35 @@
+import ./samples { Kind, any_floor, fillable, random_floor }
+
+test "every piece is a face of a cube" (kind: Kind, seed: Int) {
+  floor = random_floor(fillable(kind, seed), seed)
+  relief = Relief.of(floor)
+  for piece in floor.pieces() {
+    corners = piece.corners()
+    far = relief.height(corners.far)
+    expect corners.ring().map(corner => relief.height(corner) - far) == [2, 1, 0, 1]
+  }
+}
+
+test "a floor can be laid again from its heights" (kind: Kind, seed: Int) {
+  floor = random_floor(fillable(kind, seed), seed)
+  expect Relief.of(floor).floor(floor.site)?.loose == floor.loose
+}
+
+test "a flip adds one cube at its center, and nothing elsewhere" (kind: Kind, seed: Int) {
+  var floor = random_floor(fillable(kind, seed), seed)
+  before = Relief.of(floor)
+  center = before.points.keys().first_where(point => floor.flip(point, :add_cube)) else return
+  after = Relief.of(floor)
+  expect after.points.keys() == before.points.keys()
+  for point in before.points {
+    expect after.cubes(point) - before.cubes(point) == Int(point == center)
+  }
+}
+
+test "a room's outline is at ground level, and so is a whole cube in it" {
+  var floor = any_floor(Site.new(Outline.room(1, 1)))
+  _ = floor.flip(Point.at(1, 1), :add_cube)
+  relief = Relief.of(floor)
+  expect relief.points.all(point => relief.cubes(point) == 0)
+  expect relief.height(Point.at(1, 1)) == 1
+}
