@@ -82,6 +82,8 @@ fn Slack.lowest_over(self, lifts: [Lift]) -> List<Int> {
 fn spread(links: graph.Network, costs: [u32], starts: [Lift]) -> List<Int> {
   base = starts.map(start => start.cubes).min() else panic("the outline is always a start")
   var search = graph.Search.new(links.graph.node_count)
+
+  // allow(slow-guard): it's one more pass over the starts, once for each search.
   search.start(starts.map(start => graph.Step { to: start.index, cost: u32(start.cubes - base) }))
   while search.next() is not none { search.relax_out_edges(links, costs, _ => 0) }
 
