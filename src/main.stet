@@ -5,17 +5,21 @@ import io
 import system
 import ./diagram
 import ./grid { Wood }
+import ./landscape { Hint }
 import ./pairing { pair }
 import ./parquet
 import ./plan { Plan }
+import ./relief { Relief }
+import ./sculpting { Sculpture, sculpt }
 
 // Fills a plan's outline with a tumbling block floor, and draws it as SVG.
 data Options {
   plan: cli.FileOrDash,
   out: cli.File?,  // save the picture here, and don't print it
+  flips: Size?,    // stop after N flips, to see the hills part grown
 }
 
-Options is cli.Cli { plan as "PLAN", out as "-o --out FILE" }
+Options is cli.Cli { plan as "PLAN", out as "-o --out FILE", flips as "--flips N" }
 
 const exit_impossible: u8 = 1
 const exit_bad_input: u8 = 2
@@ -40,15 +44,32 @@ fn write_picture(options: Options, svg: Str) {
   }
 }
 
+fn summary(sculpture: Sculpture, hints: [Hint]) -> Text {
+  Sculpture { floor, flips } = sculpture
+  var lines = Wood.all.map(wood => "{wood}: {floor.count(wood)}")
+  lines.push("flips: {flips.total()} ({flips.added} added a cube, {flips.removed} removed one)")
+
+  relief = Relief.of(floor)
+  for hint in hints {
+    reached = relief.cubes(hint.point)
+    if reached != hint.cubes {
+      lines.push("missed the hint at {hint.point}: wanted {hint.cubes}, reached {reached}")
+    }
+  }
+
+  lines.join("\n")
+}
+
 fn run(options: Options) {
-  Plan { site } = read_plan(options) catch e {
+  Plan { site, hints } = read_plan(options) catch e {
     fail Failure { exit_code: exit_bad_input, message: "{e}" }
   }
 
   match pair(site) {
-    :filled(floor) => {
-      write_picture(options, parquet.draw(floor))
-      io.print_error(Wood.all.map(wood => "{wood}: {floor.count(wood)}").join("\n"))
+    :filled(paired) => {
+      sculpture = sculpt(paired, hints, options.flips)
+      write_picture(options, parquet.draw(sculpture.floor))
+      io.print_error(summary(sculpture, hints))
     }
     :impossible(shortage) => {
       write_picture(options, diagram.draw(site, shortage))

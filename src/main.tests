@@ -15,9 +15,34 @@ test "the picture is printed or saved, and the counts are reported" with scenari
   with_tool(() => {
     printed = run_command("-", input: hall)
     expect printed.exit_code == 0 and printed.stdout.starts_with("<svg ")
-    expect printed.stderr == "maple: 6\ncherry: 6\nwalnut: 6\n"
+    expect printed.stderr
+      == "maple: 6\ncherry: 6\nwalnut: 6\nflips: 0 (0 added a cube, 0 removed one)\n"
     expect run_command("hall -o hall.svg") == CommandResult { stderr: printed.stderr }
     expect read_file("hall.svg") == printed.stdout
+  })
+}
+
+// The lines of the summary that follow the counts of wood.
+fn outcome(arguments: Str, plan: Str) -> List<Text> {
+  ran = run_command(arguments, input: plan)
+  expect ran.exit_code == 0
+  ran.stderr.lines()[3..].map(line => "{line}")
+}
+
+test "a hint is met if it can be, and reported if it isn't" with scenarios {
+  with_tool(() => {
+    expect outcome("-", "room 1 1\nhint 1,1 -1") == ["flips: 1 (0 added a cube, 1 removed one)"]
+    expect outcome("-", "room 1 1\nhint 1,1 -1000000000") == [
+      "flips: 1 (0 added a cube, 1 removed one)",
+      "missed the hint at 1,1: wanted -1000000000, reached -1",
+    ]
+
+    unmoved: List<Text> = [
+      "flips: 0 (0 added a cube, 0 removed one)",
+      "missed the hint at 1,1: wanted -1, reached 0",
+    ]
+    expect outcome("-", "room 1 1\nhint 1,1 -1\nfix maple 1,1") == unmoved
+    expect outcome("- --flips 0", "room 1 1\nhint 1,1 -1") == unmoved
   })
 }
 

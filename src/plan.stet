@@ -1,9 +1,10 @@
 // Reads the text in which a parquet maker describes a floor. README.md gives the format.
 import ./grid { Direction, Piece, Point, Wood }
+import ./landscape { Hint }
 import ./outline { Outline, Walk }
 import ./site { Site }
 
-pub data Plan { site: Site }
+pub data Plan { site: Site, hints: List<Hint> }
 
 // `line` is none if no one line is at fault.
 pub data Mistake { line: Int?, message: Text }
@@ -19,13 +20,14 @@ table Keyword | form: Str {
   start       | "start COLUMN,ROW"
   walk        | "walk TIMES DIRECTION..."
   fix         | "fix WOOD COLUMN,ROW"
+  hint        | "hint COLUMN,ROW CUBES [reach STEPS]"
 }
 
 type Shape = room(across: Size, rows: Size) | walked(start: Point, walks: List<Walk>)
 
-// What the lines have said so far. Each piece is kept with its line number until there's an outline
-// to check it against, so that the two can come in either order.
-type Draft { shape: Shape? = none, fixed: List<(Int, Piece)> = [] }
+// What the lines have said so far. Each piece and hint is kept with its line number until there's
+// an outline to check it against, so that they can come in any order.
+type Draft { shape: Shape? = none, fixed: List<(Int, Piece)> = [], hints: List<(Int, Hint)> = [] }
 
 // Something wrong on the line that's being read.
 type Slip { message: Text }
@@ -43,7 +45,18 @@ pub fn parse(text: Str) -> Plan {
     site.fix(piece) catch misfit { fail Mistake { line, message: misfit.message } }
   }
 
-  Plan { site }
+  var hinted = Set<Point>()
+  for (line, hint) in draft.hints {
+    if not site.has_point(hint.point) {
+      fail Mistake { line, message: "this hint is outside the outline" }
+    }
+
+    if not hinted.add(hint.point) {
+      fail Mistake { line, message: "this point already has a hint" }
+    }
+  }
+
+  Plan { site, hints: draft.hints.map(entry => entry.1) }
 }
 
 fn Draft.add(edit self, line: Int, words: [Str]) {
@@ -60,6 +73,9 @@ fn Draft.add(edit self, line: Int, words: [Str]) {
     (:fix, [wood, foot]) => {
       @fixed.push((line, Piece { wood: parse_wood(wood), foot: parse_point(foot) }))
     }
+    (:hint, [point, cubes]) => @hints.push((line, parse_hint(point, cubes, none)))
+    (:hint, [point, cubes, "reach", steps]) =>
+      @hints.push((line, parse_hint(point, cubes, parse_count(steps))))
     else => fail Slip { message: "expected `{keyword.form}`" }
   }
 }
@@ -100,6 +116,10 @@ fn parse_count(word: Str) -> Size { parse_number(word, 1) }
 fn parse_point(word: Str) -> Point {
   (column, some(row)) = word.cut(',') else fail unexpected(word, "a point such as 4,7")
   Point.at(parse_number(column, -largest_number), parse_number(row, -largest_number))
+}
+
+fn parse_hint(point: Str, cubes: Str, reach: Size?) -> Hint {
+  Hint { point: parse_point(point), cubes: parse_number(cubes, -largest_number), reach }
 }
 
 fn parse_direction(word: Str) -> Direction {

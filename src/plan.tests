@@ -19,6 +19,18 @@ test "a walk repeats its directions" {
   expect parse(teeth).site.outline == Outline.room(3, 1)
 }
 
+test "hints may be inside the outline or on it" {
+  expect parse("hint 1,1 -2\nroom 1 1\nhint 2,2 +3 reach 9").hints == [
+    Hint { point: Point.at(1, 1), cubes: -2 },
+    Hint { point: Point.at(2, 2), cubes: 3, reach: 9 },
+  ]
+
+  expect complaint("room 1 1\nhint 2,3 1") == "line 2: this hint is outside the outline"
+  expect complaint("room 1 1\nhint 1,1 1\nhint 1,1 2") == "line 3: this point already has a hint"
+  expect complaint("hint 1,1 1 9") == "line 1: expected `hint COLUMN,ROW CUBES [reach STEPS]`"
+  expect complaint("hint 1,1 1 reach 0").starts_with("line 1: expected a whole number from 1 ")
+}
+
 test "each mistake is explained" {
   expect complaint("") == "there's no outline: give a `room` or a `start`"
   expect complaint("\nrom 1 1").starts_with("line 2: expected one of room, start, walk, fix")
@@ -48,7 +60,7 @@ test "the largest numbers don't overflow" {
 }
 
 test "a damaged plan is read or refused, and never panics" (position: u8, new_byte: u8?) {
-  var bytes = copy "start 0,1\nwalk 3 se ne\nwalk 1 n\nwalk 3 nw sw\nwalk 1 s\nfix maple 1,1".bytes
+  var bytes = copy "start 0,1\nwalk 3 se ne\nwalk 1 n\nwalk 3 nw sw\nwalk 1 s\nfix maple 1,1\nhint 3,1 2 reach 4".bytes
   index = Int(position) % bytes.size
   if new_byte is some(byte) { bytes[index] = byte } else { bytes.truncate(index) }
   _ = complaint(bytes.utf8_lossy())

@@ -1,5 +1,5 @@
 // The place where a floor is to go: an outline, and the pieces that are already fixed in it.
-import ./grid { Piece, Triangle, covers }
+import ./grid { Piece, Point, Triangle, covers }
 import ./outline { Outline }
 
 // `open` holds the triangles that are still to be covered.
@@ -22,6 +22,11 @@ pub spec fn layers(pieces: [Piece], triangle: Triangle) -> Int {
 pub fn Site.new(take outline: Outline) -> Site {
   triangles = Set.of(outline.triangles())
   Site { outline, triangles, fixed: [], open: triangles }
+}
+
+// Whether a point is inside the outline or on it.
+pub fn Site.has_point(self, point: Point) -> Bool {
+  @triangles.has(Triangle { base: point, pointing: :right }) or @outline.points.has(point)
 }
 
 pub table Misfit | message: Str {
