@@ -1,6 +1,7 @@
 // Explains why a site can't be filled, in words and in a picture.
 import markup
 import ./grid { Point, Pointing, Triangle }
+import ./guide
 import ./page { Entry, Page, polygon, spot_of }
 import ./shortage { Shortage }
 import ./site { Site }
@@ -30,6 +31,7 @@ pub fn draw(site: Site, shortage: Shortage) -> Text {
     triangles(page, "stranded", shortage.stranded, stranded_color),
     "<path id=\"fixed\" d=\"{fixed}\" fill=\"{fixed_color}\" stroke=\"#33241a\"/>\n",
     "<path d=\"{page.path_around(site.outline.points)}\" fill=\"none\" stroke=\"#33241a\" stroke-width=\"3\"/>\n",
+    guide.rulers(page, site.outline),
   ]
 
   pointing = shortage.stranded.key_at(0).pointing

@@ -5,6 +5,7 @@ import io
 import system
 import ./diagram
 import ./grid { Wood }
+import ./guide
 import ./landscape { Hint }
 import ./pairing { pair }
 import ./parquet
@@ -16,6 +17,7 @@ import ./sculpting { Sculpture, sculpt }
 data Options {
   plan: cli.FileOrDash,
   out: cli.File?,  // save the picture here, and don't print it
+  guide: Bool,     // number the columns and rows, and mark the hints and fixed pieces
   flips: Size?,    // stop after N flips, to see the hills part grown
 }
 
@@ -68,7 +70,8 @@ fn run(options: Options) {
   match pair(site) {
     :filled(paired) => {
       sculpture = sculpt(paired, hints, options.flips)
-      write_picture(options, parquet.draw(sculpture.floor))
+      overlays = if options.guide { guide.overlays(site, hints) } else { [] }
+      write_picture(options, parquet.draw(sculpture.floor, overlays))
       io.print_error(summary(sculpture, hints))
     }
     :impossible(shortage) => {

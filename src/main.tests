@@ -46,6 +46,13 @@ test "a hint is met if it can be, and reported if it isn't" with scenarios {
   })
 }
 
+test "the guide is only drawn on request" with scenarios {
+  with_tool(() => {
+    expect run_command("hall --guide").stdout.contains("id=\"rulers\"")
+    expect not run_command("hall").stdout.contains("id=\"rulers\"")
+  })
+}
+
 test "an impossible outline exits with 1, and is explained in words and a picture" with scenarios {
   with_tool(() => {
     expect run_command("- -o why.svg", input: "start 0,0\nwalk 1 n se sw") == refusal(

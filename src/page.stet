@@ -1,6 +1,6 @@
 // Where things go on an SVG page, which has the floor above and a legend below.
 import markup
-import ./grid { Piece, Point, Triangle }
+import ./grid { Point }
 import ./outline { Outline }
 
 // With sides of 30 units, the columns are 25.98 apart, so whole numbers are accurate enough.
@@ -25,7 +25,7 @@ pub fn Page.around(outline: Outline) -> Page {
   spots = outline.points.map(spot_of)
   (left, right) = extent(spots.map(spot => spot.x))
   (top, bottom) = extent(spots.map(spot => spot.y))
-  margin = 45 + max(right - left, bottom - top) / 40
+  margin = 65 + max(right - left, bottom - top) / 25
   width = max(right - left + 2 * margin, legend_width)
   Page {
     origin: Spot { x: (width - left - right) / 2, y: margin - top },
@@ -33,6 +33,9 @@ pub fn Page.around(outline: Outline) -> Page {
     legend_top: bottom - top + 2 * margin,
   }
 }
+
+// A font size that can be read when the whole page is in view, and that fits in the margin.
+pub fn Page.text_size(self) -> Int { 6 + max(@width, @legend_top) / 90 }
 
 // The least and the greatest.
 pub fn extent(values: [Int]) -> (Int, Int) {

@@ -14,7 +14,7 @@ table color(wood: Wood) -> [Int; 3] {
   :walnut => [88, 56, 38]
 }
 
-pub fn draw(floor: Floor) -> Text {
+pub fn draw(floor: Floor, overlays: [Html] = []) -> Text {
   page = Page.around(floor.site.outline)
   legend = Wood.all.map(wood => Entry {
     swatch: use_board(wood, 0, Spot { x: 0, y: if wood == :maple { 0 } else { 7 } }),
@@ -25,7 +25,8 @@ pub fn draw(floor: Floor) -> Text {
     <path d="{page.path_around(floor.site.outline.points)}" fill="#33241a" stroke="#33241a" stroke-width="7"/>
 
     """
-  page.svg("Tumbling block floor", [boards(), edge, laid(page, floor.pieces())], legend)
+  layers: List<Html> = [boards(), edge, laid(page, floor.pieces())]
+  page.svg("Tumbling block floor", layers + overlays, legend)
 }
 
 fn laid(page: Page, pieces: [Piece]) -> Html {

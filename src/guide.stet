@@ -1,0 +1,80 @@
+// Marks that help with writing a plan, to be drawn over a picture.
+import markup
+import ./grid { Piece, Point }
+import ./landscape { Hint }
+import ./outline { Outline }
+import ./page { Page, extent }
+import ./site { Site }
+
+const ink = "#0b4fd0"
+
+pub fn overlays(site: Site, hints: [Hint]) -> List<Html> {
+  page = Page.around(site.outline)
+  [rulers(page, site.outline), marks(page, site.fixed, hints)]
+}
+
+// Numbered lines along some of the even columns, and across some of the rows. They cross at grid
+// points.
+pub fn rulers(page: Page, outline: Outline) -> Html {
+  (left, right) = extent(outline.points.map(point => point.x))
+  (bottom, top) = extent(outline.points.map(point => point.row()))
+  spacing = ruler_spacing(max(right - left, top - bottom))
+  (first_column, last_column) = (left - left.floor_mod(2), right + right.floor_mod(2))
+  size = page.text_size()
+
+  var labels = List<Html>(), path = ""
+  for column in left.ceil_div(spacing)..=right.floor_div(spacing) {
+    from = page.spot(Point.at(column * spacing, bottom))
+    path.add("M{from.x} {from.y}V{page.spot(Point.at(column * spacing, top)).y}")
+    labels.push(
+      "<text x=\"{from.x}\" y=\"{from.y + 3 * size / 2}\" text-anchor=\"middle\">{column * spacing}</text>\n"
+    )
+  }
+
+  for row in bottom.ceil_div(spacing)..=top.floor_div(spacing) {
+    from = page.spot(Point.at(first_column, row * spacing))
+    path.add("M{from.x} {from.y}H{page.spot(Point.at(last_column, row * spacing)).x}")
+    labels.push(
+      "<text x=\"{from.x - size / 2}\" y=\"{from.y + size / 3}\" text-anchor=\"end\">{row * spacing}</text>\n"
+    )
+  }
+
+  """
+    <g id="rulers" font-size="{size}" fill="{ink}">
+    <path d="{path}" stroke="{ink}" stroke-width="{size / 8}" opacity="0.6"/>
+    {labels}</g>
+
+    """
+}
+
+// An even, round number of steps, which gives no more than about 20 lines.
+fn ruler_spacing(span: Int) -> Int {
+  var spacing = 2
+  while span > 20 * spacing {
+    spacing = if spacing == 2 { 10 } else { 2 * spacing }
+  }
+
+  spacing
+}
+
+// Outlines each fixed piece, and puts each hint's height in a disk at its point.
+fn marks(page: Page, fixed: [Piece], hints: [Hint]) -> Html {
+  size = page.text_size()
+  edges = fixed.map(piece => page.path_around(piece.corners().ring())).join("")
+  var disks = List<Html>()
+  for hint in hints {
+    spot = page.spot(hint.point)
+    disks.push("""
+      <circle cx="{spot.x}" cy="{spot.y}" r="{3 * size / 4}" fill="white" opacity="0.9"/>
+      <text x="{spot.x}" y="{spot.y + size / 3}">{hint.cubes}</text>
+
+      """)
+  }
+
+  """
+    <g id="marks" font-size="{size}" text-anchor="middle" fill="{ink}">
+    <path d="{edges}" fill="none" stroke="{ink}" stroke-width="4"/>
+    {disks}</g>
+
+    """
+}
