@@ -49,7 +49,6 @@ fn triangles(page: Page, id: Str, all: Set<Triangle>, color: Str) -> Html {
 }
 
 fn entry(pointing: Pointing, color: Str, take label: Text) -> Entry {
-  base = Point.at(0, 0)
-  path = polygon(Triangle { base, pointing }.corners().map(spot_of))
-  Entry { swatch: "<path d=\"{path}\" fill=\"{color}\"/>", label }
+  corners = Triangle { base: Point.at(0, 0), pointing }.corners().map(spot_of)
+  Entry { swatch: "<path d=\"{polygon(corners)}\" fill=\"{color}\"/>", corners, label }
 }

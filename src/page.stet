@@ -56,16 +56,18 @@ pub fn polygon(corners: [Spot]) -> Text {
   "M{corners.map(corner => "{corner.x} {corner.y}").join("L")}Z"
 }
 
-// An entry in the legend. Its swatch is drawn upward from 0,0.
-pub data Entry { swatch: Html, label: Text }
+// An entry in the legend. Its swatch is a shape with these corners.
+pub data Entry { swatch: Html, corners: List<Spot>, label: Text }
 
 pub fn Page.svg(self, title: Str, layers: [Html], legend: [Entry]) -> Text {
   var entries = List<Html>()
   for index, entry in legend {
-    x = 70 + index * (legend_width - 80) / legend.size
+    x = (2 * index + 1) * legend_width / (2 * legend.size) - 40
+    (_, right) = extent(entry.corners.map(corner => corner.x))
+    (top, bottom) = extent(entry.corners.map(corner => corner.y))
     entries.push("""
-      <g transform="translate({x} 32) scale(0.7)">{entry.swatch}</g>
-      <text x="{x + 28}" y="26">{entry.label}</text>
+      <g transform="translate({x} 18) scale(0.7) translate({-right} {-(top + bottom) / 2})">{entry.swatch}</g>
+      <text x="{x + 10}" y="23">{entry.label}</text>
 
       """)
   }

@@ -17,7 +17,8 @@ table color(wood: Wood) -> [Int; 3] {
 pub fn draw(floor: Floor, overlays: [Html] = []) -> Text {
   page = Page.around(floor.site.outline)
   legend = Wood.all.map(wood => Entry {
-    swatch: use_board(wood, 0, Spot { x: 0, y: if wood == :maple { 0 } else { 7 } }),
+    swatch: use_board(wood, 0, Spot { x: 0, y: 0 }),
+    corners: ring_of(wood),
     label: "{wood}: {floor.count(wood)}",
   })
 
@@ -48,10 +49,15 @@ fn use_board(wood: Wood, board: Int, foot: Spot) -> Html {
   "<use href=\"#{wood}-{board}\" x=\"{foot.x}\" y=\"{foot.y}\"/>"
 }
 
+// The corners of a piece whose foot is at 0,0.
+fn ring_of(wood: Wood) -> List<Spot> {
+  Piece { wood, foot: Point.at(0, 0) }.corners().ring().map(spot_of)
+}
+
 fn boards() -> Html {
   var rng = random.new(1), all = List<Html>()
   for wood in Wood.all {
-    ring = Piece { wood, foot: Point.at(0, 0) }.corners().ring().map(spot_of)
+    ring = ring_of(wood)
     for board in 0..board_count {
       all.push("""
         <g id="{wood}-{board}"><path d="{polygon(ring)}" fill="{shade(wood, rng.between(96, 104))}" stroke="#33241a" stroke-width="0.5"/>
