@@ -46,6 +46,18 @@ test "a hint is met if it can be, and reported if it isn't" with scenarios {
   })
 }
 
+const hills: [u8] = embed "../examples/hills.plan"
+const hexagon: [u8] = embed "../examples/hexagon.plan"
+const impossible: [u8] = embed "../examples/impossible.plan"
+
+test "the examples do what README.md says" with scenarios {
+  with_tool(() => {
+    expect outcome("-", hills.utf8_lossy()) == ["flips: 1871 (1557 added a cube, 314 removed one)"]
+    expect outcome("-", hexagon.utf8_lossy()).size == 1
+    expect run_command("-", input: impossible.utf8_lossy()).exit_code == 1
+  })
+}
+
 test "the guide is only drawn on request" with scenarios {
   with_tool(() => {
     expect run_command("hall --guide").stdout.contains("id=\"rulers\"")

@@ -20,3 +20,15 @@ test "the picture shows each piece once, and the legend counts them" (seed: Int,
     expect svg.contains(">{wood}: {drawn.count(line => line.contains("#{wood}"))}</text>")
   }
 }
+
+test "every board has the shape of its wood's rhombus" {
+  (wood, shape) = each(
+    ("maple", "M0 0L-26 -15L0 -30L26 -15Z"),
+    ("cherry", "M0 -30L0 0L-26 -15L-26 -45Z"),
+    ("walnut", "M0 -30L0 0L26 -15L26 -45Z"),
+  )
+
+  for board in 0..board_count {
+    expect boards().text().contains("<g id=\"{wood}-{board}\"><path d=\"{shape}\"")
+  }
+}

@@ -23,6 +23,20 @@ expect_exit 0 "$PROGRAM" hall -o hall.svg
 expect_text err 'walnut: 48'
 expect_text hall.svg 'walnut: 48'
 
+printf 'start 0,0\nwalk 300 n\nwalk 300 se\nwalk 300 sw\n' > wedge
+expect_exit 1 "$PROGRAM" --guide -o wedge.svg wedge
+expect_text err 'no floor fits'
+expect_text wedge.svg 'id="stranded"'
+
+# A ballroom of 120,000 pieces, which takes some hundreds of thousands of flips.
+printf 'room 200 200\nhint 130,150 20\nhint 310,100 -12\nfix maple 130,152\n' > ballroom
+expect_exit 0 "$PROGRAM" ballroom
+for wood in maple cherry walnut; do
+  expect_text err "$wood: 40000"
+  [ "$(grep -c "^<use href=\"#$wood-" out)" = 40000 ]
+done
+if grep missed err; then exit 1; fi
+
 expect_exit 2 "$PROGRAM" missing
 expect_text err 'no such file or folder'
 
