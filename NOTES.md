@@ -11,3 +11,16 @@
 4. My outline is only called impossible if it is, and then I'm shown triangles that really have too few partners.
 5. If some floor meets all my hints, I get one that does. Any hint that's missed is reported.
 6. The counts that I'm given are those of the floor in the picture.
+
+## Other rules
+- A hint is first cut back to what the outline and the fixed pieces allow it by itself. If hints then conflict, they share the difference, so that the worst further miss is as small as it can be. A missed hint doesn't change the exit code.
+- A hint's default reach goes by the height that it can get, and is at least 6 steps. If a reach is too short for its height, the hill spreads further.
+- Hills that overlap merge into a ridge and don't add up. A hint of 0 holds the ground down.
+- Ground level is the average height of the outline. Straight walls force patches of one wood, so the plain pattern only appears as far as they allow.
+- A fixed piece keeps its place in the picture, but has no height of its own, so it rides on a hill. Flips can't raise it, so it's laid at its final height, and `--flips 0` shows it on a mound.
+- A hint has to be inside the outline or on it, and a point can have only one. A fixed piece that sticks out or overlaps another is a mistake in the plan, with exit code 2.
+- A plan's numbers are whole, and within a billion of zero. `#` begins a comment.
+- The picture of an impossible plan goes where the floor would have gone, and replaces any old one. Its shortage is a small one, but not always the smallest, and there may be others.
+- The counts include the fixed pieces, and the summary goes to standard error.
+- `-o` may not name the plan's own file.
+- The same plan always gives the same picture.
