@@ -134,7 +134,5 @@ fn put_down(edit pieces: Set<Piece>, piece: Piece) {
       == layers((old pieces).keys(), triangle) + Int(covers(piece, triangle))
   }
 
-  prove covers(piece, half_at_foot(piece))
-  prove not pieces.has(piece)
   pieces.add(piece)
 }

@@ -38,6 +38,8 @@ pub spec fn is_impossible(site: Site) -> Bool {
   every floor: Floor { not identical(floor.site, site) }
 }
 
+// The stranded triangles are open and can't pair with each other, and none of their partners is
+// left off the list.
 pub spec fn Shortage.explains(self, site: Site) -> Bool {
   every triangle in @stranded.keys() {
     site.open.has(triangle)
@@ -88,27 +90,17 @@ proof fn needs_enough_partners(floor: Floor, shortage: Shortage) {
   pigeonhole(shortage.stranded.keys(), triangle => piece_on(floor, triangle), on_partners)
 }
 
+// The piece on a stranded triangle is the only one on its other half, which is a partner.
 proof fn shares_with_a_partner(floor: Floor, partners: Set<Triangle>, triangle: Triangle) {
   require floor.site.open.has(triangle), lists_partners(floor.site, triangle, partners)
   claim piece_on(floor, triangle) is some(piece) and covers(piece, triangle)
   claim any partner in partners.keys() { piece_on(floor, partner) == piece_on(floor, triangle) }
-
-  prove layers(floor.loose.keys(), triangle) == 1
 
   if piece_on(floor, triangle) is some(piece) {
     prove every other: Triangle {
       if covers(piece, other) {
         floor.site.open.has(other) and piece_on(floor, other) == piece
       }
-    } by {
-      is_alone(floor, piece, other)
     }
   }
-}
-
-proof fn is_alone(floor: Floor, piece: Piece, triangle: Triangle) {
-  require floor.loose.has(piece), covers(piece, triangle)
-  claim floor.site.open.has(triangle) and piece_on(floor, triangle) == piece
-
-  prove layers(floor.loose.keys(), triangle) == 1
 }
