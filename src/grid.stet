@@ -78,8 +78,6 @@ pub fn Piece.half(self, pointing: Pointing) -> Triangle {
   Triangle { base, pointing }
 }
 
-pub fn Piece.halves(self) -> [Triangle; 2] { [@half(:left), @half(:right)] }
-
 // The only piece of this wood that could cover the triangle.
 pub fn Triangle.piece(self, wood: Wood) -> Piece {
   claim result.wood == wood and covers(result, self)

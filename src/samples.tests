@@ -69,7 +69,7 @@ pub fn fix_at_random(edit site: Site, seed: Int, attempts: Int) {
   for _ in 0..attempts {
     triangle = site.triangles.key_at(rng.below(site.triangles.size))
     piece = triangle.piece(Wood.all[rng.below(3)])
-    if piece.halves().all(half => site.open.has(half)) { site.fix(piece) }
+    if site.open.has(piece.half(:left)) and site.open.has(piece.half(:right)) { site.fix(piece) }
   }
 }
 
