@@ -46,20 +46,43 @@ fn write_picture(options: Options, svg: Str) {
   }
 }
 
-fn summary(sculpture: Sculpture, hints: [Hint]) -> Text {
+fn summary(sculpture: Sculpture, hints: [Hint]) -> List<Text> {
+  // Each wood has a line with the number of its own pieces.
+  claim every wood: Wood {
+    result[Int(wood)] == "{wood}: {sculpture.floor.pieces().count(piece => piece.wood == wood)}"
+  }
+
+  // The counts and the flips are followed by all of this floor's misses.
+  claim if Relief.of(sculpture.floor) returns relief {
+    result[Wood.all.size + 1..] == misses(relief, hints)
+  }
+
   Sculpture { floor, flips } = sculpture
   var lines = Wood.all.map(wood => "{wood}: {floor.count(wood)}")
   lines.push("flips: {flips.total()} ({flips.added} added a cube, {flips.removed} removed one)")
+  lines + misses(Relief.of(floor), hints)
+}
 
-  relief = Relief.of(floor)
-  for hint in hints {
+fn misses(relief: Relief, hints: [Hint]) -> List<Text> {
+  // Every missed hint is reported, with the height that it reached, and no other hint is.
+  claim every hint in hints {
     reached = relief.cubes(hint.point)
-    if reached != hint.cubes {
-      lines.push("missed the hint at {hint.point}: wanted {hint.cubes}, reached {reached}")
-    }
+    reached == hint.cubes or result.has(describe_miss(hint, reached))
   }
 
-  lines.join("\n")
+  claim result.size == hints.count(hint => relief.cubes(hint.point) != hint.cubes)
+
+  var lines = List<Text>()
+  for hint in hints {
+    reached = relief.cubes(hint.point)
+    if reached != hint.cubes { lines.push(describe_miss(hint, reached)) }
+  }
+
+  lines
+}
+
+fn describe_miss(hint: Hint, reached: Int) -> Text {
+  "missed the hint at {hint.point}: wanted {hint.cubes}, reached {reached}"
 }
 
 fn run(options: Options) {
@@ -72,7 +95,7 @@ fn run(options: Options) {
       sculpture = sculpt(paired, hints, options.flips)
       overlays = if options.guide { guide.overlays(site, hints) } else { [] }
       write_picture(options, parquet.draw(sculpture.floor, overlays))
-      io.print_error(summary(sculpture, hints))
+      io.print_error(summary(sculpture, hints).join("\n"))
     }
     :impossible(shortage) => {
       write_picture(options, diagram.draw(site, shortage))

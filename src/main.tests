@@ -22,6 +22,16 @@ test "the picture is printed or saved, and the counts are reported" with scenari
   })
 }
 
+test "each wood is given its own count, which includes its fixed pieces" with scenarios {
+  with_tool(() => {
+    // In any floor of a hexagon, a wood's count is the product of the walls that its sides run
+    // along.
+    walls = "start 0,0\nwalk 2 se\nwalk 3 ne\nwalk 5 n\nwalk 2 nw\nwalk 3 sw\nwalk 5 s\n"
+    ran = run_command("-", input: walls + each("", "fix maple 2,1\nfix walnut 2,4", "hint 2,2 -9"))
+    expect ran.stderr.starts_with("maple: 6\ncherry: 10\nwalnut: 15\n")
+  })
+}
+
 // The lines of the summary that follow the counts of wood.
 fn outcome(arguments: Str, plan: Str) -> List<Text> {
   ran = run_command(arguments, input: plan)
@@ -43,6 +53,18 @@ test "a hint is met if it can be, and reported if it isn't" with scenarios {
     ]
     expect outcome("-", "room 1 1\nhint 1,1 -1\nfix maple 1,1") == unmoved
     expect outcome("- --flips 0", "room 1 1\nhint 1,1 -1") == unmoved
+  })
+}
+
+test "every missed hint is reported, in the plan's order, and no other" with scenarios {
+  with_tool(() => {
+    // A cube in a single row can be taken away, but nothing can be put on it.
+    plan = "room 4 1\nhint 7,1 2\nhint 3,1 -1\nhint 1,1 -5\nhint 5,1 0\nhint 0,1 1"
+    expect outcome("-", plan)[1..] == [
+      "missed the hint at 7,1: wanted 2, reached 0",
+      "missed the hint at 1,1: wanted -5, reached -1",
+      "missed the hint at 0,1: wanted 1, reached 0",
+    ]
   })
 }
 
