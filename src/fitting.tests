@@ -1,20 +1,7 @@
 import random
-import ./floor { Floor }
-import ./grid { Wood }
-import ./model { all_pairings }
+import ./model { all_floors }
 import ./outline { Outline }
 import ./samples { fix_at_random, hexagon }
-
-// The heights of every floor of a small site, found by trying all pairings.
-fn all_reliefs(site: Site) -> List<Relief> {
-  all_pairings(site.open.keys()).map(pairing => {
-    pieces = pairing.map(((a, b)) => {
-      a.piece(Wood.all.first_where(wood => a.partner(wood) == b) else panic("they're neighbors"))
-    })
-
-    Relief.of(Floor.lay(site, pieces) else panic("a pairing is a floor"))
-  })
-}
 
 fn worst_miss(relief: Relief, wanted: [(Point, Int)]) -> Int {
   wanted.map(((point, cubes)) => (relief.cubes(point) - cubes).abs()).max() else 0
@@ -24,7 +11,7 @@ test "no floor has a smaller worst miss" (seed: Int, is_room: Bool, fixed: u8, c
   set_time_limit(120s)
   var site = Site.new(if is_room { Outline.room(3, 3) } else { hexagon(3) })
   fix_at_random(edit site, seed, 1 + fixed % 3)
-  reliefs = all_reliefs(site)
+  reliefs = all_floors(site).map(Relief.of)
   var rng = random.new(seed)
   from = rng.choice(reliefs) else return
 

@@ -1,5 +1,7 @@
 // A slow and obvious account of floors, which the other modules' tests compare with.
-import ./grid { Point, Triangle }
+import ./floor { Floor }
+import ./grid { Direction, Point, Triangle, Wood }
+import ./site { Site }
 
 pub fn are_neighbors(a: Triangle, b: Triangle) -> Bool {
   a.corners().count(corner => b.corners().has(corner)) == 2
@@ -15,4 +17,44 @@ pub fn all_pairings(triangles: [Triangle]) -> List<List<(Triangle, Triangle)>> {
   }
 
   pairings
+}
+
+// Every floor of a small site.
+pub fn all_floors(site: Site) -> List<Floor> {
+  all_pairings(site.open.keys()).map(pairing => {
+    pieces = pairing.map(((a, b)) => {
+      a.piece(Wood.all.first_where(wood => a.partner(wood) == b) else panic("they're neighbors"))
+    })
+
+    Floor.lay(site, pieces) else panic("a pairing is a floor")
+  })
+}
+
+// How many cubes stand above the ground at each point, found by walking along the pieces' sides.
+pub fn cubes_on(floor: Floor) -> Map<Point, Int> {
+  var sides = Set<(Point, Point)>()
+  for piece in floor.pieces() {
+    ring = piece.corners().ring()
+    for index, corner in ring {
+      sides.extend([(corner, ring[(index + 1) % 4]), (ring[(index + 1) % 4], corner)])
+    }
+  }
+
+  // A cube's three axes are drawn north, southeast and southwest, and a step along any of them
+  // comes a third of a cube nearer.
+  edge = floor.site.outline.points
+  var thirds = Map.of_pairs([(edge[0], 0)]), reached: List<Point> = [edge[0]]
+  while reached.pop() is some(here) {
+    for direction in Direction.all {
+      next = here.step(direction)
+      if thirds.has(next) or not sides.has((here, next)) { continue }
+      thirds[next] = thirds[here] + if direction is :n | :se | :sw { 1 } else { -1 }
+      reached.push(next)
+    }
+  }
+
+  ground = (F64(edge.sum(point => thirds[point])) / F64(edge.size) + 0.5).floor()
+  Map.of(thirds.keys(), point => {
+    (point, ((F64(thirds[point]) - ground) / 3.0).round().to_int() else panic("it's small"))
+  })
 }

@@ -1,3 +1,4 @@
+import ./model { cubes_on }
 import ./samples { Kind, any_floor, fillable, random_floor }
 
 test "every piece is a face of a cube" (kind: Kind, seed: Int) {
@@ -8,6 +9,12 @@ test "every piece is a face of a cube" (kind: Kind, seed: Int) {
     far = relief.height(corners.far)
     expect corners.ring().map(corner => relief.height(corner) - far) == [2, 1, 0, 1]
   }
+}
+
+test "the heights are those that a walk along the pieces' sides finds" (kind: Kind, seed: Int) {
+  floor = random_floor(fillable(kind, seed), seed)
+  relief = Relief.of(floor)
+  expect Map.of(relief.points.keys(), point => (point, relief.cubes(point))) == cubes_on(floor)
 }
 
 test "a floor can be laid again from its heights" (kind: Kind, seed: Int) {

@@ -1,7 +1,8 @@
 import random
 import ./grid { Piece }
+import ./model { all_floors, cubes_on }
 import ./outline { Outline }
-import ./samples { Kind, any_floor, fillable, random_floor }
+import ./samples { Kind, any_floor, fillable, hexagon, patch, random_floor }
 
 fn room(across: Size, rows: Size) -> Floor { any_floor(Site.new(Outline.room(across, rows))) }
 
@@ -31,6 +32,65 @@ test "hints and fixed pieces that are taken from a real floor are all met" (kind
   expect hints.all(hint => Relief.of(floor).cubes(hint.point) == hint.cubes)
   expect site.fixed.all(piece => floor.pieces().has(piece))
   expect Wood.all.all(wood => floor.count(wood) == witness.count(wood))
+}
+
+// Few enough floors fit these to try them all.
+fn small_outline(kind: Kind, seed: Int) -> Outline {
+  match kind {
+    :room => Outline.room(3, 3)
+    :hexagon => hexagon(2)
+    :patch => patch(seed, 50, by_pairs: true).0
+  }
+}
+
+test "no floor comes nearer to the hints than the finished one" (kind: Kind, seed: Int) {
+  set_time_limit(120s)
+  witness = random_floor(small_outline(kind, seed), seed)
+  var rng = random.new(seed), site = Site.new(witness.site.outline)
+  for piece in rng.sample(witness.pieces(), rng.below(3)) { site.fix(piece) }
+  floors = all_floors(site)
+  rivals = floors.map(cubes_on)
+
+  // Finding the floors is the slow part, so they're used for several sets of hints.
+  for count in [1, 2, 4, 8, 16] {
+    hints = rng.sample(rivals[0].keys(), count).map(point => {
+      Hint { point, cubes: rng.between(-3, 3), reach: [none, 1, 9][rng.below(3)] }
+    })
+
+    cut_back = hints.map(hint => {
+      possible = rivals.map(cubes => cubes[hint.point])
+      Hint {
+        ..hint,
+        cubes: possible.min_by(cubes => (cubes - hint.cubes).abs()) else panic("no floor"),
+      }
+    })
+
+    finished = cubes_on(sculpt(floors[rng.below(floors.size)], hints).floor)
+    expect worst_miss(finished, cut_back) == rivals.map(cubes => worst_miss(cubes, cut_back)).min()
+  }
+}
+
+fn worst_miss(cubes: Map<Point, Int>, hints: [Hint]) -> Int {
+  hints.map(hint => (cubes[hint.point] - hint.cubes).abs()).max() else 0
+}
+
+test "a hint that's out of reach gets all that it can, and its slopes don't pull it back" {
+  (peak, knoll) = (Point.at(20, 12), Point.at(8, 8))
+  hints = [Hint { point: peak, cubes: 9, reach: 2 }, Hint { point: knoll, cubes: 1 }]
+  cubes = cubes_on(sculpt(room(20, 16), hints).floor)
+  expect cubes[peak] == 3 and cubes[knoll] == 1
+}
+
+test "hints that conflict share the difference" {
+  // Either can be met by itself, but neighbors differ by at most one cube.
+  (peak, pit) = (Point.at(20, 14), Point.at(20, 15))
+  hints = [Hint { point: peak, cubes: 2 }, Hint { point: pit, cubes: -2 }]
+  for hint in hints {
+    expect cubes_on(sculpt(room(20, 20), [hint]).floor)[hint.point] == hint.cubes
+  }
+
+  cubes = cubes_on(sculpt(room(20, 20), hints).floor)
+  expect worst_miss(cubes, hints) == 2
 }
 
 test "wild hints still give a floor with the same woods" (
