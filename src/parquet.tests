@@ -1,6 +1,8 @@
+import ./outline { Outline }
 import ./pairing { pair }
-import ./samples { fix_at_random, patch }
+import ./samples { Kind, any_floor, fillable, fix_at_random, moved, patch, random_floor }
 import ./site { Site }
+import ./viewer { view, wood_colored }
 
 test "the picture shows each piece once, and the legend counts them" (seed: Int, size: u8) {
   var site = Site.new(patch(seed, size % 50, by_pairs: true).0)
@@ -19,6 +21,28 @@ test "the picture shows each piece once, and the legend counts them" (seed: Int,
   for wood in Wood.all {
     expect svg.contains(">{wood}: {drawn.count(line => line.contains("#{wood}"))}</text>")
   }
+}
+
+test "the whole floor is seen on the page, wherever its outline is" (
+  kind: Kind,
+  seed: Int,
+  x: i16,
+  y: i16,
+) {
+  floor = random_floor(moved(fillable(kind, seed), x, y), seed)
+  picture = view(draw(floor), floor.site.outline)
+  seen = picture.pieces()
+  expect seen.size == floor.pieces().size and Set.of(seen) == Set.of(floor.pieces())
+
+  entries = picture.entries()
+  expect entries.map(((fill, _)) => wood_colored(fill)) == Wood.all
+  expect entries.map(((_, label)) => label)
+    == Wood.all.map(wood => "{wood}: {seen.count(piece => piece.wood == wood)}")
+}
+
+test "a floor that's wider than the legend, or tall and thin, is on the page" {
+  edge = each(Outline.room(40, 1), Outline.room(1, 40))
+  expect view(draw(any_floor(Site.new(edge))), edge).pieces().size == 120
 }
 
 test "every board has the shape of its wood's rhombus" {

@@ -16,6 +16,19 @@ pub fn hexagon(side: Size) -> Outline {
   polygon([(side, :se), (side, :ne), (side, :n), (side, :nw), (side, :sw), (side, :s)])
 }
 
+// The directions that lead around an outline from its first point.
+pub fn steps_around(edge: Outline) -> List<Direction> {
+  List.filled_by(edge.points.size, index => {
+    (from, to) = (edge.points[index], edge.points[(index + 1) % edge.points.size])
+    Direction.all.first_where(direction => from.step(direction) == to) else panic("it's one step")
+  })
+}
+
+// The same shape, starting from this column and row.
+pub fn moved(edge: Outline, column: Int, row: Int) -> Outline {
+  Outline.walk(Point.at(column, row), [Walk { times: 1, steps: steps_around(edge) }])
+}
+
 // A random patch of about `size` triangles, with the outline that goes around it. It's grown a
 // triangle at a time, or with `by_pairs` two at a time, which makes sure that it can be filled.
 pub fn patch(seed: Int, size: Int, by_pairs: Bool) -> (Outline, Set<Triangle>) {
