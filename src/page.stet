@@ -21,7 +21,12 @@ const legend_height = 48
 // `origin` is where the point 0,0 is drawn, which may be off the page.
 pub type Page { origin: Spot, width: Int, legend_top: Int }
 
+// Whether a spot is on the page, and above the legend.
+spec fn Page.shows(self, spot: Spot) -> Bool { 0 < spot.x < @width and 0 < spot.y < @legend_top }
+
 pub fn Page.around(outline: Outline) -> Page {
+  claim every point in outline.points { result.shows(result.spot(point)) }
+
   spots = outline.points.map(spot_of)
   (left, right) = extent(spots.map(spot => spot.x))
   (top, bottom) = extent(spots.map(spot => spot.y))
