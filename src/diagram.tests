@@ -1,5 +1,7 @@
+import ./model { are_neighbors }
 import ./pairing { pair }
 import ./samples
+import ./viewer { Picture, view }
 
 fn marked(svg: Str, id: Str) -> Str {
   line = svg.lines().first_where(each => each.contains("id=\"{id}\"")) else panic("no such layer")
@@ -12,11 +14,54 @@ test "the stranded triangles and their partners are marked" {
   expect describe(shortage).starts_with("2 triangles that point right have only 1 free neighbor ")
 
   svg = draw(site, shortage)
+  expect svg.contains(">need a partner: 2<") and svg.contains(">partners available: 1<")
+
   page = Page.around(site.outline)
   expect marked(svg, "partners")
     == page.path_around([Point.at(1, 0), Point.at(1, 1), Point.at(0, 1)])
   expect marked(svg, "stranded").count("Z") == 2 and marked(svg, "unmarked").count("Z") == 1
   for triangle in shortage.stranded {
     expect marked(svg, "stranded").contains(page.path_around(triangle.corners()))
+  }
+}
+
+// Each triangle that's drawn in a layer.
+fn seen_in(picture: Picture, id: Str, site: Site) -> List<Triangle> {
+  picture.shapes_in(picture.layer(id)).map(corners => {
+    site.triangles.keys().first_where(each => each.corners() == corners) else panic("it's outside")
+  })
+}
+
+test "the picture and the words show a shortage that anyone can check" (
+  seed: Int,
+  size: u8,
+  fixed: u8,
+) {
+  var site = Site.new(samples.patch(seed, size % 60, by_pairs: false).0)
+  samples.fix_at_random(edit site, seed, fixed % 4)
+  :impossible(shortage) = pair(site) else return
+
+  picture = view(draw(site, shortage), site.outline)
+  red = seen_in(picture, "stranded", site)
+  blue = seen_in(picture, "partners", site)
+  all = red + blue + seen_in(picture, "unmarked", site)
+  expect all.size == site.open.size and Set.of(all) == site.open
+  expect picture.shapes_in(picture.layer("fixed"))
+    == site.fixed.map(piece => copy piece.corners().ring()[..])
+
+  expect blue.size < red.size and red.all(triangle => triangle.pointing == red[0].pointing)
+  expect Set.of(blue) == site.open.filter(open => red.any(each => are_neighbors(open, each)))
+
+  expect picture.layer("stranded").attributes["fill"] == "#d9432f"
+  expect picture.layer("partners").attributes["fill"] == "#79b4e0"
+  expect picture.entries()
+    == [("#d9432f", "need a partner: {red.size}"), ("#79b4e0", "partners available: {blue.size}")]
+
+  words = describe(shortage)
+  expect red.any(each => words.contains("corners {each.corners().map(at => "{at}").join(" ")}"))
+  if not blue.is_empty() {
+    expect words.starts_with(
+      "{red.size} triangles that point {red[0].pointing} have only {blue.size} free"
+    )
   }
 }

@@ -12,7 +12,8 @@ pub type Pairing = filled(Floor) | impossible(Shortage)
 pub fn pair(site: Site) -> Pairing {
   claim match result {
     :filled(floor) => identical(floor.site, site)
-    :impossible(shortage) => shortage.explains(site) and is_impossible(site)
+    :impossible(shortage) =>
+      shortage.explains(site) and shortage.lists_only_partners(site) and is_impossible(site)
   }
 
   matching = Matching.largest(site.open)

@@ -10,6 +10,9 @@ pub type Shortage { pub readonly stranded: Set<Triangle>, pub readonly partners:
 // Returns none unless the triangles are open, all point one way, and outnumber their partners.
 pub fn Shortage.of(site: Site, stranded: Set<Triangle>) -> Shortage? {
   claim if result is some(shortage) { shortage.explains(site) and is_impossible(site) }
+  claim if result is some(shortage) {
+    identical(shortage.stranded, stranded) and shortage.lists_only_partners(site)
+  }
 
   pointing = (try stranded.keys().first()).pointing
   if not stranded.all(triangle => site.open.has(triangle) and triangle.pointing == pointing) {
@@ -20,6 +23,7 @@ pub fn Shortage.of(site: Site, stranded: Set<Triangle>) -> Shortage? {
   triangles = stranded.keys()
   for done, triangle in triangles {
     invariant every each in triangles[..done] { lists_partners(site, each, partners) }
+    invariant every partner in partners.keys() { is_partner(site, partner, triangles) }
 
     neighbors = [triangle.partner(:maple), triangle.partner(:cherry), triangle.partner(:walnut)]
     if site.open.has(neighbors[0]) { partners.add(neighbors[0]) }
@@ -45,6 +49,18 @@ pub spec fn Shortage.explains(self, site: Site) -> Bool {
     site.open.has(triangle)
       and triangle.pointing == @stranded.keys()[0].pointing
       and lists_partners(site, triangle, @partners)
+  }
+}
+
+// Nothing is on the list of partners that doesn't belong there.
+pub spec fn Shortage.lists_only_partners(self, site: Site) -> Bool {
+  every partner in @partners.keys() { is_partner(site, partner, @stranded.keys()) }
+}
+
+// The triangle is open, and would make a piece with one of the stranded ones.
+spec fn is_partner(site: Site, triangle: Triangle, stranded: [Triangle]) -> Bool {
+  site.open.has(triangle) and any other in stranded {
+    other != triangle and any piece: Piece { covers(piece, other) and covers(piece, triangle) }
   }
 }
 
