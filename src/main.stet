@@ -12,6 +12,7 @@ import ./parquet
 import ./plan { Plan }
 import ./relief { Relief }
 import ./sculpting { Sculpture, sculpt }
+import ./shortage { is_impossible }
 
 // Fills a plan's outline with a tumbling block floor, and draws it as SVG.
 data Options {
@@ -86,6 +87,35 @@ fn describe_miss(hint: Hint, reached: Int) -> Text {
 }
 
 fn run(options: Options) {
+  // The floor that's drawn has the plan's outline and fixed pieces.
+  claim before parquet.draw(drawn, _) {
+    last read_plan returned given and identical(drawn.site, given.site)
+  }
+
+  // The summary is of that same floor, and of all the plan's hints.
+  claim before summary(summarized, checked) {
+    last parquet.draw(drawn, _) returned _
+      and identical(drawn, summarized.floor)
+      and last read_plan returned given
+      and checked == given.hints
+  }
+
+  // A plan is only called impossible if it is.
+  claim before diagram.draw(drawn, shortage) {
+    last read_plan returned given
+      and identical(drawn, given.site)
+      and shortage.explains(drawn)
+      and is_impossible(drawn)
+  }
+
+  // Those are what the user is given.
+  claim if succeeds { write_picture returned _ and io.print_error called }
+  claim before io.print_error(text) { last summary returned lines and text == lines.join("\n") }
+  claim before write_picture(_, svg) {
+    (last parquet.draw returned picture and svg == picture)
+      or (last diagram.draw returned picture and svg == picture)
+  }
+
   Plan { site, hints } = read_plan(options) catch e {
     fail Failure { exit_code: exit_bad_input, message: "{e}" }
   }

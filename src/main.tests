@@ -1,5 +1,11 @@
 // These tests run the real main on a simulated machine.
+import random
 import server/scenarios { CommandResult, check_all_or_nothing, read_file, run_command }
+import ./floor { Floor }
+import ./model { cubes_on }
+import ./samples { Kind, fillable, moved, random_floor, steps_around }
+import ./site { Site }
+import ./viewer { view }
 
 const hall = "room 3 2\n"
 
@@ -65,6 +71,50 @@ test "every missed hint is reported, in the plan's order, and no other" with sce
       "missed the hint at 1,1: wanted -5, reached -1",
       "missed the hint at 0,1: wanted 1, reached 0",
     ]
+  })
+}
+
+test "the picture is a floor of the plan, and the summary is true of it" (
+  kind: Kind,
+  seed: Int,
+  is_wild: Bool,
+  flip_limit: u8?,
+) with scenarios {
+  set_time_limit(120s)
+  var rng = random.new(seed)
+  edge = moved(fillable(kind, seed), rng.between(-50, 50), rng.between(-50, 50))
+  witness = random_floor(edge, seed)
+  possible = cubes_on(witness)
+  fixed = rng.sample(witness.pieces(), rng.below(5))
+  hints = rng.sample(possible.keys(), rng.below(7)).map(point => {
+    (point, if is_wild { rng.between(-3, 3) } else { possible[point] })
+  })
+
+  var plan = "start {edge.points[0]}\n"
+  for direction in steps_around(edge) { plan.add("walk 1 {direction}\n") }
+  for piece in fixed { plan.add("fix {piece.wood} {piece.foot}\n") }
+  for (point, cubes) in hints { plan.add("hint {point} {cubes}\n") }
+
+  with_tool(() => {
+    ran = run_command(
+      if flip_limit is some(limit) { "- --flips {limit}" } else { "-" },
+      input: plan,
+    )
+    expect ran.exit_code == 0
+
+    seen = view(ran.stdout, edge).pieces()
+    floor = Floor.lay(Site.new(edge), seen) else panic("the picture isn't an exact cover")
+    expect fixed.all(piece => seen.has(piece))
+
+    reached = cubes_on(floor)
+    missed = hints.filter(((point, cubes)) => reached[point] != cubes)
+    expect is_wild or flip_limit is not none or missed.is_empty()
+
+    lines = ran.stderr.lines().map(line => "{line}")
+    expect lines[..3] == Wood.all.map(wood => "{wood}: {seen.count(piece => piece.wood == wood)}")
+    expect lines[4..] == missed.map(((point, cubes)) => {
+      "missed the hint at {point}: wanted {cubes}, reached {reached[point]}"
+    })
   })
 }
 
