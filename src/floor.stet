@@ -11,6 +11,7 @@ pub type Floor { pub readonly site: Site, pub readonly loose: Set<Piece> }
 // Returns none unless the pieces exactly fill what the site leaves open.
 pub fn Floor.lay(site: Site, pieces: [Piece]) -> Floor? {
   claim if result is some(floor) { identical(floor.site, site) }
+  claim if result is some(floor) { floor.loose.keys() == pieces }
 
   var bare = copy site.open, loose = Set<Piece>()
   for piece in pieces {
@@ -64,6 +65,14 @@ fn nook_around(center: Point) -> [Piece; 3] {
   ]
 }
 
+fn Flip.lifts(self, center: Point) -> [Piece; 3] {
+  if self == :add_cube { nook_around(center) } else { cube_around(center) }
+}
+
+fn Flip.lays(self, center: Point) -> [Piece; 3] {
+  if self == :add_cube { cube_around(center) } else { nook_around(center) }
+}
+
 // Turns the three pieces around `center`. Returns false unless they're loose, and lie the right way
 // for this flip.
 pub fn Floor.flip(edit self, center: Point, flip: Flip) -> Bool {
@@ -71,11 +80,17 @@ pub fn Floor.flip(edit self, center: Point, flip: Flip) -> Bool {
   claim every wood: Wood { @count(wood) == (old self).count(wood) }
   claim result or identical(self, old self)
 
-  (lifted, laid) = match flip {
-    :add_cube => (nook_around(center), cube_around(center))
-    :remove_cube => (cube_around(center), nook_around(center))
+  // A flip that can be made is made, and it moves no other piece.
+  claim result == flip.lifts(center).all(piece => (old @loose).has(piece))
+  claim if result {
+    every piece: Piece {
+      @loose.has(piece)
+        == (flip.lays(center).has(piece)
+          or ((old @loose).has(piece) and not flip.lifts(center).has(piece)))
+    }
   }
 
+  (lifted, laid) = (flip.lifts(center), flip.lays(center))
   if not lifted.all(piece => @loose.has(piece)) { return false }
 
   // A cube and its nook cover the same hexagon.
@@ -108,7 +123,7 @@ spec fn half_at_foot(piece: Piece) -> Triangle {
 fn lift(edit pieces: Set<Piece>, piece: Piece) {
   proved require pieces.has(piece)
   claim every other: Piece {
-    other == piece or pieces.has(other) == (old pieces).has(other)
+    pieces.has(other) == (other != piece and (old pieces).has(other))
   }
 
   claim every wood: Wood {
@@ -125,6 +140,10 @@ fn lift(edit pieces: Set<Piece>, piece: Piece) {
 
 fn put_down(edit pieces: Set<Piece>, piece: Piece) {
   proved require layers(pieces.keys(), half_at_foot(piece)) == 0
+  claim every other: Piece {
+    pieces.has(other) == (other == piece or (old pieces).has(other))
+  }
+
   claim every wood: Wood {
     of_wood(pieces, wood) == of_wood(old pieces, wood) + Int(piece.wood == wood)
   }

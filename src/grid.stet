@@ -109,3 +109,10 @@ pub fn Piece.corners(self) -> Corners {
 
 // The corners in order around the piece.
 pub fn Corners.ring(self) -> [Point; 4] { [@near, @sides[0], @far, @sides[1]] }
+
+// `covers` means what it seems to: a piece lies on the triangles whose corners are all its own.
+pub proof fn covers_what_is_drawn(piece: Piece, triangle: Triangle) {
+  claim if piece.corners() returns corners and triangle.corners() returns three {
+    covers(piece, triangle) == three.all(corner => corners.ring().has(corner))
+  }
+}

@@ -20,6 +20,11 @@ pub spec fn layers(pieces: [Piece], triangle: Triangle) -> Int {
 }
 
 pub fn Site.new(take outline: Outline) -> Site {
+  claim result.outline == outline and result.fixed.is_empty()
+  claim every triangle: Triangle {
+    result.triangles.has(triangle) == outline.triangles().has(triangle)
+  }
+
   triangles = Set.of(outline.triangles())
   Site { outline, triangles, fixed: [], open: triangles }
 }
@@ -36,7 +41,12 @@ pub table Misfit | message: Str {
 
 pub fn Site.fix(edit self, piece: Piece) {
   claim @fixed == if succeeds { old @fixed + [piece] } else { old @fixed }
-  claim identical(@triangles, old @triangles)
+  claim identical(@triangles, old @triangles) and @outline == old @outline
+
+  // A piece is accepted just when all of it lies on open triangles.
+  claim succeeds == every triangle: Triangle {
+    if covers(piece, triangle) { (old @open).has(triangle) }
+  }
 
   left = piece.half(:left)
   right = piece.half(:right)
