@@ -22,5 +22,5 @@
 - A plan's numbers are whole, and within a billion of zero. `#` begins a comment.
 - The picture of an impossible plan goes where the floor would have gone, and replaces any old one. Its shortage is a small one, but not always the smallest, and there may be others.
 - The counts include the fixed pieces, and the summary goes to standard error.
-- `-o` may not name the plan's own file.
+- `-o` may not name the plan's own file, even by a link, or when the plan is redirected to standard input.
 - The same plan always gives the same picture.

@@ -31,14 +31,17 @@ const exit_not_written: u8 = 3
 data Failure { exit_code: u8, message: Text }
 
 fn read_plan(options: Options) -> Plan {
-  if options.plan.path() is some(source)
-      and options.out is some(out)
-      and io.is_same_file(source, out.path()) {
+  // Standard input is a file too after `< plan`, and that has to be kept just as safe.
+  file = (if options.plan.path() is some(path) { io.open(path) } else { io.open_stdin() })
+    else return plan.parse(io.read_stdin().utf8_lossy())
+
+  if options.out is some(out)
+      and io.stat(out.path()) is some(target)
+      and target.is_same_file(file.stat()) {
     fail error.other("the picture would overwrite the plan")
   }
 
-  bytes = io.reader_or_stdin(options.plan.path()).read_all()
-  plan.parse(bytes.utf8_lossy())
+  plan.parse(file.read_all().utf8_lossy())
 }
 
 fn write_picture(options: Options, svg: Str) {

@@ -23,6 +23,17 @@ expect_exit 0 "$PROGRAM" hall -o hall.svg
 expect_text err 'walnut: 48'
 expect_text hall.svg 'walnut: 48'
 
+# The plan is safe from the picture under any name, and when it's redirected to standard input.
+ln -s hall link
+expect_exit 2 "$PROGRAM" hall -o link
+expect_exit 2 "$PROGRAM" - -o hall < hall
+expect_text err 'would overwrite the plan'
+[ "$(cat hall)" = 'room 8 6' ]
+expect_exit 0 "$PROGRAM" - -o hall.svg < hall
+expect_text err 'walnut: 48'
+cat hall | expect_exit 0 "$PROGRAM" -
+cmp out hall.svg
+
 printf 'start 0,0\nwalk 300 n\nwalk 300 se\nwalk 300 sw\n' > wedge
 expect_exit 1 "$PROGRAM" --guide -o wedge.svg wedge
 expect_text err 'no floor fits'
