@@ -57,6 +57,10 @@ test "the picture and the words show a shortage that anyone can check" (
   expect picture.entries()
     == [("#d9432f", "need a partner: {red.size}"), ("#79b4e0", "partners available: {blue.size}")]
 
+  // A swatch's last corner is its tip.
+  points_right = picture.swatches().map(corners => corners[2].0 > corners[0].0)
+  expect points_right == [red[0].pointing == :right, red[0].pointing == :left]
+
   words = describe(shortage)
   expect red.any(each => words.contains("corners {each.corners().map(at => "{at}").join(" ")}"))
   if not blue.is_empty() {

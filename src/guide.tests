@@ -1,4 +1,6 @@
-import ./samples { hexagon }
+import ./parquet
+import ./samples { any_floor, hexagon, moved }
+import ./viewer { view }
 
 fn numbers(html: Html) -> List<Int> {
   html.text().lines().filter_map(line => (try line.strip_suffix("</text>")).cut('>').1?.to_int())
@@ -12,6 +14,29 @@ test "rulers number the even columns and then the rows" {
 test "a big floor has fewer rulers" {
   edge = Outline.room(25, 8)
   expect numbers(rulers(Page.around(edge), edge)) == [0, 10, 20, 30, 40, 50, 0, 10]
+}
+
+test "each ruler runs along the column or row that it's numbered with" {
+  edge = moved(each(hexagon(3), Outline.room(25, 8), Outline.room(1, 140)), each(0, -7), 13)
+  site = Site.new(edge)
+  picture = view(parquet.draw(any_floor(site), overlays(site, [])), edge)
+  rulers = picture.inside("rulers")
+  lines = rulers[0].attributes["d"].split('M').list()[1..]
+  expect lines.size == rulers.size - 1 and lines.size <= 2 * 21
+  for index, line in lines {
+    label = rulers[index + 1]
+    [x, y, _] = line.split_in(ascii_set(" HV")).filter_map(part => part.to_int()) else {
+      panic("a ruler is a straight line")
+    }
+
+    start = picture.points_at([(x, y)])[0]
+    if line.contains("V") {
+      expect label.text == "{start.x}" and label.number("x") == x
+    } else {
+      expect label.text == "{start.row()}" and start.x % 2 == 0
+      expect (label.number("y") - y).abs() < 30
+    }
+  }
 }
 
 test "a hint and a fixed piece are marked where they are" {

@@ -2,7 +2,9 @@
 import random
 import server/scenarios { CommandResult, check_all_or_nothing, read_file, run_command }
 import ./floor { Floor }
+import ./grid { Point }
 import ./model { cubes_on }
+import ./outline { Outline }
 import ./samples { Kind, fillable, moved, random_floor, steps_around }
 import ./site { Site }
 import ./viewer { view }
@@ -134,6 +136,20 @@ test "the guide is only drawn on request" with scenarios {
   with_tool(() => {
     expect run_command("hall --guide").stdout.contains("id=\"rulers\"")
     expect not run_command("hall").stdout.contains("id=\"rulers\"")
+  })
+}
+
+test "the guide marks each of the plan's hints and fixed pieces" with scenarios {
+  with_tool(() => {
+    plan = "room 3 2\nhint 1,1 -1\nhint 4,3 7\nfix maple 3,1\nfix cherry 5,0"
+    picture = view(run_command("- --guide", input: plan).stdout, Outline.room(3, 2))
+    marks = picture.inside("marks")
+    expect picture.shapes_in(marks[0]).size == 2
+    expect marks.filter(mark => mark.name == "text").map(mark => mark.text) == ["-1", "7"]
+
+    disks = marks.filter(mark => mark.name == "circle")
+    expect picture.points_at(disks.map(disk => (disk.number("cx"), disk.number("cy"))))
+      == [Point.at(1, 1), Point.at(4, 3)]
   })
 }
 

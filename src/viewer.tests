@@ -52,6 +52,9 @@ pub fn view(svg: Str, outline: Outline) -> Picture {
   picture = Picture { elements: elements_of(svg), start: outline.points[0] }
   expect picture.shapes_in(picture.edge()) == [outline.points]
 
+  // The background is painted first, or it would hide the rest.
+  expect picture.children(0).find_last_where(child => child.name == "rect") == 1
+
   (width, height) = picture.size()
   (top, scale) = picture.legend_place()
   for label in picture.children(picture.legend()).filter(child => child.name == "text") {
@@ -111,6 +114,13 @@ pub fn Picture.entries(self) -> List<(Text, Text)> {
   entries
 }
 
+// The corners of each swatch in the legend.
+pub fn Picture.swatches(self) -> List<List<(Int, Int)>> {
+  @elements[@legend()..]
+    .filter(element => element.name is "path" | "use")
+    .map(swatch => { @resolve(swatch).shapes()[0] })
+}
+
 // The path that an element draws.
 fn Picture.resolve(self, element: Element) -> Element {
   href = element.attributes.get("href") else return element
@@ -147,6 +157,9 @@ pub fn wood_colored(fill: Str) -> Wood {
 
 // The pieces of the floor. Each one's wood is told by its color, and has to match its shape.
 pub fn Picture.pieces(self) -> List<Piece> {
+  // The outline is filled in, so it has to be painted before them.
+  expect @elements[..@place_of("floor")].has(@edge())
+
   var pieces = List<Piece>()
   for laid in @inside("floor") {
     board = @resolve(laid)
