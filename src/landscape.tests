@@ -15,6 +15,13 @@ test "a hint reaches six steps for each cube unless it says otherwise" {
   expect height_at(hints, Point.at(0, 11)) < 0.0 and height_at(hints, Point.at(0, 12)) == 0.0
 }
 
+test "a hint of 0 holds the ground down, for six steps around" {
+  hill = Hint { point: Point.at(0, 0), cubes: 4 }
+  hints = [hill, Hint { point: Point.at(0, 8), cubes: 0 }]
+  expect height_at(hints, Point.at(0, 13)) < height_at([hill], Point.at(0, 13))
+  expect height_at(hints, Point.at(0, 14)) == height_at([hill], Point.at(0, 14))
+}
+
 test "hills that overlap keep their own heights, and don't pile up" (first: i8, second: i8) {
   hints = [
     Hint { point: Point.at(0, 0), cubes: first },

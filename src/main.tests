@@ -163,6 +163,32 @@ test "an impossible outline exits with 1, and is explained in words and a pictur
   })
 }
 
+test "an impossible plan's picture replaces the old floor" with scenarios {
+  with_tool(() => {
+    expect run_command("- -o old.svg", input: impossible.utf8_lossy()).exit_code == 1
+    expect (read_file("old.svg") else "").contains(">partners available: 5<")
+  })
+}
+
+test "a floor at the furthest corner of the grid is the same as one nearby" with scenarios {
+  with_tool(() => {
+    column = each(-1_000_000_000, 999_999_998)
+    row = each(-1_000_000_000, 999_999_998)
+    plan = "start {column},{row}\nwalk 1 se ne n nw sw s\nhint {column + 1},{row} -2"
+    ran = run_command("- --guide", input: plan)
+    edge = moved(Outline.room(1, 1), column, row)
+    expect view(ran.stdout, edge).pieces().size == 3
+    expect ran.stderr.ends_with("missed the hint at {column + 1},{row}: wanted -2, reached -1\n")
+  })
+}
+
+test "a bad option exits with 2, and draws nothing" with scenarios {
+  with_tool(() => {
+    ran = run_command(each("", "hall --flips -1", "hall --oak"))
+    expect ran.exit_code == 2 and ran.stdout == ""
+  })
+}
+
 test "a bad plan exits with 2, and leaves the old picture" with scenarios {
   with_tool(() => {
     expect run_command("- -o old.svg", input: "room 3")

@@ -44,6 +44,8 @@ test "each mistake is explained" {
   expect complaint("start 0,0\nwalk 2 e")
     == `line 2: expected one of n, ne, se, s, sw, nw, but found "e"`
   expect complaint("start -3,2\nwalk 2 n ne") == "the outline starts at -3,2 but ends at -1,5"
+  expect complaint("start 2,3\nwalk 2 n\nwalk 2 s") == "the outline touches itself at 2,4"
+  expect complaint("start 2,3") == "the outline needs at least three steps"
   expect complaint("fix oak 1,1")
     == `line 1: expected one of maple, cherry, walnut, but found "oak"`
   expect complaint("room 1 1\nfix maple 1,2")
@@ -56,6 +58,8 @@ test "the largest numbers don't overflow" {
   far = "start 1000000000,-1000000000\nwalk 1 n se sw"
   expect complaint(far) == "accepted"
   expect complaint("{far}\nwalk 1000000000 n n n").starts_with("the outline starts at")
+  expect complaint("start 1000000001,0").starts_with("line 1: expected a whole number")
+  expect complaint("hint 0,0 -1000000001").starts_with("line 1: expected a whole number")
   expect complaint("start 9223372036854775807,0").starts_with("line 1: expected a whole number")
 }
 

@@ -7,10 +7,11 @@ import ./samples { Kind, any_floor, fillable, hexagon, patch, random_floor }
 fn room(across: Size, rows: Size) -> Floor { any_floor(Site.new(Outline.room(across, rows))) }
 
 test "with no hints, a room is the familiar pattern of whole cubes" {
-  sculpture = sculpt(room(5, 4), [])
+  (across, rows) = (each(1, 2, 5), each(1, 2, 4, 9))
+  sculpture = sculpt(room(across, rows), [])
   expect sculpture.flips == Flips {}
-  for row in 0..4 {
-    for place in 0..5 {
+  for row in 0..rows {
+    for place in 0..across {
       bottom = Point.at(1 + 2 * place + row % 2, (3 * row + 1) / 2)
       expect sculpture.floor.loose.has(Piece { wood: :maple, foot: bottom.step(:n) })
       expect sculpture.floor.loose.has(Piece { wood: :cherry, foot: bottom })
@@ -112,6 +113,30 @@ test "a fixed piece rides up on a hill" {
   site.fix(Piece { wood: :maple, foot: top.step(:n).step(:ne) })
   floor = sculpt(any_floor(site), [Hint { point: top, cubes: 3 }]).floor
   expect Relief.of(floor).cubes(top) == 3
+}
+
+test "before the first flip, a fixed piece is already at its final height" {
+  (top, plaque) = (Point.at(21, 16), Point.at(22, 18))
+  var site = Site.new(Outline.room(20, 21))
+  site.fix(Piece { wood: :maple, foot: plaque })
+  hints = [Hint { point: top, cubes: 3 }]
+  first = cubes_on(sculpt(any_floor(site), hints, 0).floor)
+  expect first[plaque] > 0
+    and first[plaque] == cubes_on(sculpt(any_floor(site), hints).floor)[plaque]
+}
+
+test "a hill that's cut back has the slopes of the height that it gets" {
+  top = Point.at(20, 12)
+  asked = sculpt(room(20, 16), [Hint { point: top, cubes: 1000 }]).floor
+  expect asked.loose == sculpt(room(20, 16), [Hint { point: top, cubes: 3 }]).floor.loose
+}
+
+test "a hill spreads as far as its reach, or further if it has to" {
+  // A floor can only fall a third of a cube for each step south.
+  (top, hillside) = (Point.at(20, 15), Point.at(20, 11))
+  (cubes, reach, expected) = each((1, 2, 0), (1, 12, 1), (3, 1, 2))
+  heights = cubes_on(sculpt(room(20, 20), [Hint { point: top, cubes, reach }]).floor)
+  expect heights[top] == cubes and heights[hillside] == expected
 }
 
 test "each flip moves one cube, and the flips can be stopped early" {

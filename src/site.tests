@@ -1,4 +1,5 @@
-import ./grid { Point }
+import ./grid { Direction, Point }
+import ./samples { patch }
 
 test "a piece is only fixed on open triangles inside the outline" {
   var site = Site.new(Outline.room(1, 1))
@@ -9,4 +10,15 @@ test "a piece is only fixed on open triangles inside the outline" {
   expect site.fix(Piece { wood: :maple, foot: Point.at(0, 1) }) fails Misfit.outside
   expect site.fix(Piece { wood: :maple, foot: Point.at(9, 9) }) fails Misfit.outside
   expect site.fixed == [top] and site.open.size == 4
+}
+
+test "a site has its triangles' corners, and no points beyond them" (seed: Int, size: u8) {
+  (edge, triangles) = patch(seed, size % 60, by_pairs: false)
+  site = Site.new(edge)
+  corners = Set.of(triangles.keys().flat_map(triangle => triangle.corners()))
+  for corner in corners {
+    for point in Direction.all.map(direction => corner.step(direction)) {
+      expect site.has_point(point) == corners.has(point)
+    }
+  }
 }
