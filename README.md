@@ -37,15 +37,24 @@ Size is limited only by memory. A floor of 30,000 pieces takes a fraction of a s
 
 ## How far it can be trusted
 
-**Proved**
-- A flip leaves every triangle covered exactly once with nothing sticking out, and doesn't move a fixed piece or change the count of any wood.
-- The count of a wood is the number of its pieces in the floor.
+**Proved,** from the plan as it was read to the floor that's handed to the drawing code
+- A flip leaves every triangle covered exactly once with nothing sticking out, and doesn't move a fixed piece or change the count of any wood. If its three pieces are loose and lie the right way, it turns them and no others.
+- The floor that's drawn has the plan's outline and fixed pieces. Reading the plan, and finding the triangles inside its outline, are only tested.
+- The summary gives each wood the number of its pieces in that same floor. The counts in the picture's legend are only tested.
+- The summary has a line for each hint that this floor misses, and for no other. Measuring the floor's heights, and the wording of that line, are only tested.
+- The page has room for the whole outline, above the legend. That the pieces are then drawn in their places is only tested.
+
+None of this proves that a run finishes, or that it has enough memory.
 
 **Checked on every run,** by checks that are proved to be enough. If a search went wrong, the program would stop and draw nothing.
 - Before the first flip, the floor covers every triangle exactly once, and has all the fixed pieces.
-- When a plan is called impossible, the marked triangles really have too few partners, and no floor at all could fill it.
+- When a plan is called impossible, the stranded triangles really have too few partners, the partners that are listed are exactly theirs, and no floor at all could fill it. Marking them in the picture is only tested.
 
 **Only tested**
-- Reading the plan, finding the triangles inside its outline, and drawing the picture and its legend.
+- Reading the plan, and finding the triangles inside its outline.
+- The pictures. Tests read the SVG back, and check each piece's place and color, the marked triangles, the legend, the guide, and that the floor is on the page. Generated plans go through the whole command, and the summary is compared with what its picture shows.
 - That the searches always find a floor or a shortage.
-- That the hints are all met if any floor meets them, that they're otherwise missed by as little as NOTES.md says, and that a miss is reported. Small floors are compared with every possible tiling.
+- The heights, which are compared with a second way of measuring them.
+- That the hints are all met if any floor meets them, and are otherwise missed by as little as NOTES.md says. On small sites, the finished floor is compared with every possible tiling.
+- The shape of the hills between the hints.
+- The exit codes, that a picture is saved whole or not at all, and that it never overwrites the plan.
