@@ -94,6 +94,27 @@ test "hints that conflict share the difference" {
   expect worst_miss(cubes, hints) == 2
 }
 
+test "a hint isn't missed for the sake of a hill that's never built" {
+  // The peak alone would force the flat up, but the pit keeps it too low for that.
+  (peak, pit, flat) = (Point.at(20, 15), Point.at(20, 16), Point.at(20, 13))
+  hints = [
+    Hint { point: peak, cubes: 3 },
+    Hint { point: pit, cubes: -3 },
+    Hint { point: flat, cubes: 0 },
+  ]
+  expect cubes_on(sculpt(room(20, 20), hints).floor)[flat] == 0
+}
+
+test "with no hints, fixed pieces cause no flips" {
+  var site = Site.new(Outline.room(10, 10))
+  for (column, row) in [(10, 7), (12, 7), (11, 6), (10, 8)] {
+    site.fix(Piece { wood: :maple, foot: Point.at(column, row) })
+  }
+
+  site.fix(Piece { wood: :cherry, foot: Point.at(12, 8) })
+  expect sculpt(any_floor(site), []).flips == Flips {}
+}
+
 test "wild hints still give a floor with the same woods" (
   kind: Kind,
   seed: Int,
