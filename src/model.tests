@@ -30,8 +30,8 @@ pub fn all_floors(site: Site) -> List<Floor> {
   })
 }
 
-// How many cubes stand above the ground at each point, found by walking along the pieces' sides.
-pub fn cubes_on(floor: Floor) -> Map<Point, Int> {
+// Every side of every piece, in both directions.
+fn sides_of(floor: Floor) -> Set<(Point, Point)> {
   var sides = Set<(Point, Point)>()
   for piece in floor.pieces() {
     ring = piece.corners().ring()
@@ -39,6 +39,34 @@ pub fn cubes_on(floor: Floor) -> Map<Point, Int> {
       sides.extend([(corner, ring[(index + 1) % 4]), (ring[(index + 1) % 4], corner)])
     }
   }
+
+  sides
+}
+
+// The points that have to rise or sink if this one does: a cube needs others under it, and a fixed
+// piece moves as a whole.
+pub fn moves_with(floor: Floor, point: Point, is_rising: Bool) -> Set<Point> {
+  sides = sides_of(floor)
+  var moving = Set<Point>(), waiting: List<Point> = [point]
+  while waiting.pop() is some(here) {
+    if not moving.add(here) { continue }
+    for direction in Direction.all {
+      is_downhill = direction is :s | :nw | :ne
+      next = here.step(direction)
+      if is_downhill == is_rising and sides.has((here, next)) { waiting.push(next) }
+    }
+
+    for piece in floor.site.fixed {
+      if piece.corners().ring().has(here) { waiting.extend(piece.corners().ring()) }
+    }
+  }
+
+  moving
+}
+
+// How many cubes stand above the ground at each point, found by walking along the pieces' sides.
+pub fn cubes_on(floor: Floor) -> Map<Point, Int> {
+  sides = sides_of(floor)
 
   // A cube's three axes are drawn north, southeast and southwest, and a step along any of them
   // comes a third of a cube nearer.

@@ -1,6 +1,6 @@
 import random
 import ./grid { Piece }
-import ./model { all_floors, cubes_on }
+import ./model { all_floors, cubes_on, moves_with }
 import ./outline { Outline }
 import ./samples { Kind, any_floor, fillable, hexagon, patch, random_floor }
 
@@ -73,6 +73,29 @@ test "no floor comes nearer to the hints than the finished one" (kind: Kind, see
 
 fn worst_miss(cubes: Map<Point, Int>, hints: [Hint]) -> Int {
   hints.map(hint => (cubes[hint.point] - hint.cubes).abs()).max() else 0
+}
+
+test "a hint is only missed for the sake of the outline or another hint" (seed: Int) {
+  set_time_limit(120s)
+
+  // Hints only conflict badly when they're close together, and far from the walls.
+  var rng = random.new(seed), site = Site.new(Outline.room(16, 16))
+  middle = List.filled_by(49, index => Point.at(13 + index % 7, 9 + index / 7))
+  if rng.below(2) == 0 {
+    site.fix(Piece { wood: Wood.all[rng.below(3)], foot: middle[rng.below(middle.size)] })
+  }
+
+  hints = rng.sample(middle, rng.below(9)).map(point => Hint { point, cubes: rng.between(-4, 4) })
+  floor = sculpt(any_floor(site), hints).floor
+  reached = cubes_on(floor)
+  for missed in hints.filter(hint => reached[hint.point] != hint.cubes) {
+    way = (missed.cubes - reached[missed.point]).sign()
+    moving = moves_with(floor, missed.point, is_rising: way > 0)
+    expect site.outline.points.any(point => moving.has(point))
+      or hints.any(
+        hint => moving.has(hint.point) and (hint.cubes - reached[hint.point]).sign() != way
+      )
+  }
 }
 
 test "a hint that's out of reach gets all that it can, and its slopes don't pull it back" {
