@@ -13,7 +13,7 @@
 6. The counts that I'm given are those of the floor in the picture.
 
 ## Other rules
-- A hint is first cut back to what the outline and the fixed pieces allow it by itself. If hints then conflict, they share the difference, so that the worst further miss is as small as it can be. A missed hint doesn't change the exit code.
+- A hint is first cut back to what the outline and the fixed pieces allow it by itself. If hints then conflict, they share the difference, so that the worst further miss is as small as it can be, and no hint could come nearer without another giving way. A missed hint doesn't change the exit code.
 - A hint's default reach goes by the height that it can get, and is at least 6 steps. If a reach is too short for its height, the hill spreads further.
 - Hills that overlap merge into a ridge and don't add up. A hint of 0 holds the ground down.
 - Ground level is the average height of the outline. Straight walls force patches of one wood, so the plain pattern only appears as far as they allow.

@@ -14,8 +14,9 @@ pub data Wish { point: Point, cubes: F64 }
 // Returns the heights of another floor of the site, which agrees with `from` at the `kept` points.
 //
 // Each wish is first cut back to what it could get by itself. If the wishes then conflict, the
-// answer lies midway between the highest floor that's under them all and the lowest that's over
-// them all, which makes the worst miss as small as it can be.
+// floor midway between the highest that's under them all and the lowest that's over them all makes
+// the worst miss as small as it can be. From there, each wish takes whatever the others can spare.
+// A point with no wish is left as low as it can go.
 pub fn fit(site: Site, from: Relief, kept: [Point], wishes: [Wish]) -> Relief {
   slack = Slack.of(site, from)
   anchors = (site.outline.points + kept).map(point => Lift { index: from.index(point), cubes: 0 })
@@ -30,9 +31,17 @@ pub fn fit(site: Site, from: Relief, kept: [Point], wishes: [Wish]) -> Relief {
 
   under = slack.highest_under(targets)
   over = slack.lowest_over(targets)
-  heights = List.filled_by(from.heights.size, index => {
-    from.heights[index] + thirds_per_cube * (under[index] + over[index]).floor_div(2)
-  })
+  midway = List.filled_by(under.size, index => (under[index] + over[index]).floor_div(2))
+
+  // What's too low rises as far as it can, and then what's too high sinks.
+  ceilings =
+    targets.map(target => Lift { ..target, cubes: max(target.cubes, midway[target.index]) })
+  raised = slack.highest_under(ceilings)
+  props = targets.map(target => Lift { ..target, cubes: min(target.cubes, raised[target.index]) })
+  lifts = slack.lowest_over(props)
+
+  heights =
+    List.filled_by(lifts.size, index => from.heights[index] + thirds_per_cube * lifts[index])
 
   Relief { points: from.points, heights }
 }
