@@ -175,6 +175,13 @@ test "a hill that's cut back has the slopes of the height that it gets" {
   expect asked.loose == sculpt(room(20, 16), [Hint { point: top, cubes: 3 }]).floor.loose
 }
 
+test "a hollow that the walls rule out doesn't become a hill, nor a hill a hollow" {
+  // The walls hold the corner at 0,18 three cubes up, and the one at 0,0 three cubes down.
+  (column, row, cubes) = each((1, 17, -2), (2, 17, 0), (1, 0, 2), (0, 0, 0))
+  hints = [Hint { point: Point.at(column, row), cubes }]
+  expect sculpt(any_floor(Site.new(hexagon(18))), hints).flips == Flips {}
+}
+
 test "a hill spreads as far as its reach, or further if it has to" {
   // A floor can only fall a third of a cube for each step south.
   (top, hillside) = (Point.at(20, 15), Point.at(20, 11))
