@@ -182,6 +182,26 @@ test "a hollow that the walls rule out doesn't become a hill, nor a hill a hollo
   expect sculpt(any_floor(Site.new(hexagon(18))), hints).flips == Flips {}
 }
 
+test "flips never take a point higher or lower than any hint asked for" (kind: Kind, seed: Int) {
+  set_time_limit(120s)
+  var rng = random.new(seed)
+  edge = if kind == :hexagon { hexagon(rng.between(6, 14)) } else { fillable(kind, seed) }
+  var site = Site.new(edge)
+  witness = any_floor(site)
+  for piece in rng.sample(witness.pieces(), rng.below(4)) { site.fix(piece) }
+  hints = rng.sample(cubes_on(witness).keys(), rng.below(5)).map(point => {
+    Hint { point, cubes: rng.between(-2, 2), reach: [none, 1, 20][rng.below(3)] }
+  })
+
+  // The ground counts as a hint of 0.
+  asked = hints.map(hint => hint.cubes) + [0]
+  first = cubes_on(sculpt(any_floor(site), hints, 0).floor)
+  for point, cubes in cubes_on(sculpt(any_floor(site), hints).floor) {
+    expect cubes <= first[point] or asked.any(wanted => wanted >= cubes)
+    expect cubes >= first[point] or asked.any(wanted => wanted <= cubes)
+  }
+}
+
 test "a hill spreads as far as its reach, or further if it has to" {
   // A floor can only fall a third of a cube for each step south.
   (top, hillside) = (Point.at(20, 15), Point.at(20, 11))
