@@ -15,6 +15,7 @@
 ## Other rules
 - A hint is first cut back to what the outline and the fixed pieces allow it by itself. If hints then conflict, they share the difference, so that the worst further miss is as small as it can be, and no hint could come nearer without another giving way. A missed hint doesn't change the exit code.
 - A hint's default reach goes by the height that it can get, and is at least 6 steps. If a reach is too short for its height, the hill spreads further.
+- If walls or other hints force a point past its hint, the slopes around it are no bigger than the hint asked for. If they force it to the wrong side of the ground, it acts as a hint of 0.
 - Hills that overlap merge into a ridge and don't add up. A hint of 0 holds the ground down.
 - Ground level is the average height of the outline. Straight walls force patches of one wood, so the plain pattern only appears as far as they allow.
 - A fixed piece keeps its place in the picture, but has no height of its own, so it rides on a hill. Flips can't raise it, so it's laid at its final height, and `--flips 0` shows it on a mound.

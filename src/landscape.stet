@@ -10,6 +10,13 @@ pub data Hint { point: Point, cubes: Int, reach: Size? = none } where (reach els
 // again in the middle of its side as it is on average. This leaves a little to spare.
 const steps_per_cube = 6
 
+// The hint that shapes the slopes, once its point has settled at `reached` cubes. Walls or other
+// hints can force the point past the hint, or to the wrong side of the ground, but nobody asked for
+// a hill or a hollow around that.
+pub fn Hint.cut_back(self, reached: Int) -> Hint {
+  Hint { ..self, cubes: reached.clamp(min(@cubes, 0), max(@cubes, 0)) }
+}
+
 fn Hint.radius(self) -> Int { @reach else steps_per_cube * max(@cubes.abs(), 1) }
 
 // How much say the hint has at a point: all of it at the center, and none from its radius outward.

@@ -28,7 +28,7 @@ pub fn sculpt(paired: Floor, hints: [Hint], flip_limit: Int? = none) -> Sculptur
 fn goal_for(site: Site, from: Relief, hints: [Hint]) -> Relief {
   summits =
     fit(site, from, [], hints.map(hint => Wish { point: hint.point, cubes: F64(hint.cubes) }))
-  settled = hints.map(hint => Hint { ..hint, cubes: summits.cubes(hint.point) })
+  settled = hints.map(hint => hint.cut_back(summits.cubes(hint.point)))
   slopes = from.points.map(point => Wish { point, cubes: height_at(settled, point) })
   fit(site, summits, hints.map(hint => hint.point), slopes)
 }
