@@ -34,6 +34,9 @@ expect_text err 'walnut: 48'
 cat hall | expect_exit 0 "$PROGRAM" -
 cmp out hall.svg
 
+ln -s loop loop
+expect_exit 3 "$PROGRAM" hall -o loop
+
 printf 'start 0,0\nwalk 300 n\nwalk 300 se\nwalk 300 sw\n' > wedge
 expect_exit 1 "$PROGRAM" --guide -o wedge.svg wedge
 expect_text err 'no floor fits'
