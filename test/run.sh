@@ -18,6 +18,12 @@ expect_text() {
   grep -qF -- "$2" "$1" || { echo "expected '$2' in $1, but got: $(cat "$1")"; exit 1; }
 }
 
+# The ways to give the program a plan. Each takes the plan's file, and then the options.
+ways='named redirected piped'
+named() { "$PROGRAM" "$@"; }
+redirected() { plan=$1; shift; "$PROGRAM" - "$@" < "$plan"; }
+piped() { plan=$1; shift; cat "$plan" | "$PROGRAM" - "$@"; }
+
 echo 'room 8 6' > hall
 expect_exit 0 "$PROGRAM" hall -o hall.svg
 expect_text err 'walnut: 48'
@@ -34,8 +40,14 @@ expect_text err 'walnut: 48'
 cat hall | expect_exit 0 "$PROGRAM" -
 cmp out hall.svg
 
+# Whatever keeps the picture from being written, a good plan isn't blamed.
 ln -s loop loop
-expect_exit 3 "$PROGRAM" hall -o loop
+for way in $ways; do
+  for picture in . nowhere/hall.svg hall/hall.svg loop loop/hall.svg "$(printf '%0300d' 0)"; do
+    expect_exit 3 "$way" hall -o "$picture"
+    expect_text err "the picture wasn't written"
+  done
+done
 
 printf 'start 0,0\nwalk 300 n\nwalk 300 se\nwalk 300 sw\n' > wedge
 expect_exit 1 "$PROGRAM" --guide -o wedge.svg wedge
