@@ -1,6 +1,5 @@
 // The command: it reads a plan, writes a picture, and reports on standard error.
 import cli
-import error
 import io
 import system
 import ./diagram
@@ -30,24 +29,31 @@ const exit_not_written: u8 = 3
 
 data Failure { exit_code: u8, message: Text }
 
-fn read_plan(options: Options) -> Plan {
-  // Standard input is a file too after `< plan`, and that has to be kept just as safe.
-  file = (if options.plan.path() is some(path) { io.open(path) } else { io.open_stdin() })
-    else return plan.parse(io.read_stdin().utf8_lossy())
+fn bad_input(take message: Text) -> Failure { Failure { exit_code: exit_bad_input, message } }
 
-  if options.out is some(out)
-      and io.stat(out.path()) is some(target)
-      and target.is_same_file(file.stat()) {
-    fail error.other("the picture would overwrite the plan")
+fn not_written(e: io.Error) -> Failure {
+  Failure { exit_code: exit_not_written, message: "the picture wasn't written: {e}" }
+}
+
+fn read_plan(options: Options) -> Plan {
+  (bytes, source) = read_input(options.plan) catch e { fail bad_input("{e}") }
+  if options.out is some(out) and source is some(stat) {
+    target = io.stat(out.path()) catch e { fail not_written(e) }
+    if target?.is_same_file(stat) == true { fail bad_input("the picture would overwrite the plan") }
   }
 
-  plan.parse(file.read_all().utf8_lossy())
+  plan.parse(bytes.utf8_lossy()) catch e { fail bad_input("{e}") }
+}
+
+// Standard input is a file too after `< plan`, and that has to be kept just as safe.
+fn read_input(input: cli.FileOrDash) -> (List<u8>, io.Stat?) {
+  file = (if input.path() is some(path) { io.open(path) } else { io.open_stdin() })
+    else return (io.read_stdin(), none)
+  (file.read_all(), file.stat())
 }
 
 fn write_picture(options: Options, svg: Str) {
-  io.save_or_print(options.out?.path(), add => add(svg)) catch e {
-    fail Failure { exit_code: exit_not_written, message: "the picture wasn't written: {e}" }
-  }
+  io.save_or_print(options.out?.path(), add => add(svg)) catch e { fail not_written(e) }
 }
 
 fn summary(sculpture: Sculpture, hints: [Hint]) -> List<Text> {
@@ -119,10 +125,7 @@ fn run(options: Options) {
       or (last diagram.draw returned picture and svg == picture)
   }
 
-  Plan { site, hints } = read_plan(options) catch e {
-    fail Failure { exit_code: exit_bad_input, message: "{e}" }
-  }
-
+  Plan { site, hints } = read_plan(options)
   match pair(site) {
     :filled(paired) => {
       sculpture = sculpt(paired, hints, options.flips)
