@@ -205,6 +205,14 @@ test "the picture never overwrites the plan" with scenarios {
   })
 }
 
+test "the picture doesn't overwrite a plan that's piped in" with scenarios {
+  with_tool(() => {
+    expect run_command("- -o hall", input: hall)
+      == refusal(2, "the picture would overwrite the plan")
+    expect read_file("hall") == hall
+  })
+}
+
 test "a picture that can't be saved exits with 3" with scenarios {
   with_tool(() => {
     expect run_command("hall -o nowhere/hall.svg").exit_code == 3
