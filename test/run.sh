@@ -19,26 +19,35 @@ expect_text() {
 }
 
 # The ways to give the program a plan. Each takes the plan's file, and then the options.
-ways='named redirected piped'
+ways='named redirected writable partly_read piped'
 named() { "$PROGRAM" "$@"; }
 redirected() { plan=$1; shift; "$PROGRAM" - "$@" < "$plan"; }
+writable() { plan=$1; shift; "$PROGRAM" - "$@" <> "$plan"; }
+partly_read() { plan=$1; shift; { read -r title; "$PROGRAM" - "$@"; } < "$plan"; }
 piped() { plan=$1; shift; cat "$plan" | "$PROGRAM" - "$@"; }
 
-echo 'room 8 6' > hall
+printf '# The hall\nroom 8 6\n' > hall
 expect_exit 0 "$PROGRAM" hall -o hall.svg
 expect_text err 'walnut: 48'
 expect_text hall.svg 'walnut: 48'
 
-# The plan is safe from the picture under any name, and when it's redirected to standard input.
+# However the plan is given, it's safe from the picture under any name, and an old picture isn't.
 ln -s hall link
-expect_exit 2 "$PROGRAM" hall -o link
-expect_exit 2 "$PROGRAM" - -o hall < hall
-expect_text err 'would overwrite the plan'
-[ "$(cat hall)" = 'room 8 6' ]
-expect_exit 0 "$PROGRAM" - -o hall.svg < hall
-expect_text err 'walnut: 48'
-cat hall | expect_exit 0 "$PROGRAM" -
-cmp out hall.svg
+ln hall twin
+cp hall original
+for way in $ways; do
+  for name in hall ./hall "$PWD/hall" link twin; do
+    expect_exit 2 "$way" hall -o "$name"
+    expect_text err 'would overwrite the plan'
+    cmp "$name" original
+  done
+
+  expect_exit 0 "$way" hall -o hall.svg
+  expect_text err 'walnut: 48'
+  expect_exit 0 "$way" hall
+  cmp out hall.svg
+  "$way" hall -o /dev/stdout 2> err | cmp - hall.svg
+done
 
 # Whatever keeps the picture from being written, a good plan isn't blamed.
 ln -s loop loop
