@@ -23,5 +23,5 @@
 - A plan's numbers are whole, and within a billion of zero. `#` begins a comment.
 - The picture of an impossible plan goes where the floor would have gone, and replaces any old one. Its shortage is a small one, but not always the smallest, and there may be others.
 - The counts include the fixed pieces, and the summary goes to standard error.
-- `-o` may not name the plan's own file, even by a link, or when the plan is redirected to standard input.
+- `-o` may not name a file that ends with the plan's text, such as the plan itself or a copy, however the plan was given. That doesn't protect a plan that's changed on its way through a pipe, or one that the shell writes to with `>` or `>>`.
 - The same plan always gives the same picture.

@@ -57,4 +57,4 @@ None of this proves that a run finishes, or that it has enough memory.
 - The heights, which are compared with a second way of measuring them.
 - That the hints are all met if any floor meets them, and are otherwise missed by as little as NOTES.md says. On small sites, the finished floor is compared with every possible tiling.
 - The shape of the hills between the hints.
-- The exit codes, that a picture is saved whole or not at all, and that it never overwrites the plan.
+- The exit codes, that a picture is saved whole or not at all, and that `-o` doesn't overwrite the plan.

@@ -36,20 +36,24 @@ fn not_written(e: io.Error) -> Failure {
 }
 
 fn read_plan(options: Options) -> Plan {
-  (bytes, source) = read_input(options.plan) catch e { fail bad_input("{e}") }
-  if options.out is some(out) and source is some(stat) {
-    target = io.stat(out.path()) catch e { fail not_written(e) }
-    if target?.is_same_file(stat) == true { fail bad_input("the picture would overwrite the plan") }
-  }
+  bytes = io.reader_or_stdin(options.plan.path()).read_all() catch e { fail bad_input("{e}") }
+  parsed = plan.parse(bytes.utf8_lossy()) catch e { fail bad_input("{e}") }
 
-  plan.parse(bytes.utf8_lossy()) catch e { fail bad_input("{e}") }
+  // The plan's file is known by its text, since a pipe doesn't say where that came from. A script
+  // may have read the first lines itself.
+  out = options.out else return parsed
+  holds_plan = file_ends_with(out.path(), bytes) catch e { fail not_written(e) }
+  if holds_plan { fail bad_input("the picture would overwrite the plan") }
+  parsed
 }
 
-// Standard input is a file too after `< plan`, and that has to be kept just as safe.
-fn read_input(input: cli.FileOrDash) -> (List<u8>, io.Stat?) {
-  file = (if input.path() is some(path) { io.open(path) } else { io.open_stdin() })
-    else return (io.read_stdin(), none)
-  (file.read_all(), file.stat())
+// This is false of anything but a regular file that may be read.
+fn file_ends_with(path: Path, bytes: [u8]) -> Bool {
+  stat = io.stat(path) else return false
+  if stat.kind != :file or stat.size < bytes.size { return false }
+
+  file = io.open(path) catch io.Error { reason: :denied, .. } { return false }
+  file.read_exact(stat.size - bytes.size, bytes.size) == bytes
 }
 
 fn write_picture(options: Options, svg: Str) {
