@@ -16,6 +16,11 @@ test "a big floor has fewer rulers" {
   expect numbers(rulers(Page.around(edge), edge)) == [0, 10, 20, 30, 40, 50, 0, 10]
 }
 
+test "a hallway that lies between two round numbers still has a row numbered" {
+  edge = moved(Outline.room(25, 2), 0, 4)
+  expect numbers(rulers(Page.around(edge), edge)) == [0, 10, 20, 30, 40, 50, 4]
+}
+
 test "each ruler runs along the column or row that it's numbered with" {
   edge = moved(each(hexagon(3), Outline.room(25, 8), Outline.room(1, 140)), each(0, -7), 13)
   site = Site.new(edge)
