@@ -2,8 +2,11 @@ import ./parquet
 import ./samples { any_floor, hexagon, moved }
 import ./viewer { view }
 
-fn numbers(html: Html) -> List<Int> {
-  html.text().lines().filter_map(line => (try line.strip_suffix("</text>")).cut('>').1?.to_int())
+fn numbers(html: Html, anchor: Str = "") -> List<Int> {
+  html.text()
+    .lines()
+    .filter(line => line.contains(anchor))
+    .filter_map(line => { (try line.strip_suffix("</text>")).cut('>').1?.to_int() })
 }
 
 test "rulers number the even columns and then the rows" {
@@ -42,6 +45,19 @@ test "each ruler runs along the column or row that it's numbered with" {
       expect (label.number("y") - y).abs() < 30
     }
   }
+}
+
+test "a floor of any proportions has a numbered column and row that cross it" (
+  across: u8,
+  rows: u8,
+  column: i16,
+  row: i16,
+) {
+  edge = moved(Outline.room(1 + Int(across) % 60, 1 + Int(rows) % 60), column, row)
+  drawn = rulers(Page.around(edge), edge)
+  (below, beside) = (numbers(drawn, anchor: "middle"), numbers(drawn, anchor: "end"))
+  expect edge.points.any(point => below.has(point.x))
+  expect edge.points.any(point => beside.has(point.row()))
 }
 
 test "a hint and a fixed piece are marked where they are" {
