@@ -23,19 +23,19 @@ pub fn rulers(page: Page, outline: Outline) -> Html {
   size = page.text_size()
 
   var labels = List<Html>(), path = ""
-  for column in left.ceil_div(spacing)..=right.floor_div(spacing) {
-    from = page.spot(Point.at(column * spacing, bottom))
-    path.add("M{from.x} {from.y}V{page.spot(Point.at(column * spacing, top)).y}")
+  for column in numbered(left, right, spacing) {
+    from = page.spot(Point.at(column, bottom))
+    path.add("M{from.x} {from.y}V{page.spot(Point.at(column, top)).y}")
     labels.push(
-      "<text x=\"{from.x}\" y=\"{from.y + 3 * size / 2}\" text-anchor=\"middle\">{column * spacing}</text>\n"
+      "<text x=\"{from.x}\" y=\"{from.y + 3 * size / 2}\" text-anchor=\"middle\">{column}</text>\n"
     )
   }
 
-  for row in bottom.ceil_div(spacing)..=top.floor_div(spacing) {
-    from = page.spot(Point.at(first_column, row * spacing))
-    path.add("M{from.x} {from.y}H{page.spot(Point.at(last_column, row * spacing)).x}")
+  for row in numbered(bottom, top, spacing) {
+    from = page.spot(Point.at(first_column, row))
+    path.add("M{from.x} {from.y}H{page.spot(Point.at(last_column, row)).x}")
     labels.push(
-      "<text x=\"{from.x - size / 2}\" y=\"{from.y + size / 3}\" text-anchor=\"end\">{row * spacing}</text>\n"
+      "<text x=\"{from.x - size / 2}\" y=\"{from.y + size / 3}\" text-anchor=\"end\">{row}</text>\n"
     )
   }
 
@@ -45,6 +45,14 @@ pub fn rulers(page: Page, outline: Outline) -> Html {
     {labels}</g>
 
     """
+}
+
+// The columns or rows that get a line. If a narrow floor lies between two round numbers, its first
+// even one does.
+fn numbered(low: Int, high: Int, spacing: Int) -> List<Int> {
+  var lines = List<Int>()
+  for index in low.ceil_div(spacing)..=high.floor_div(spacing) { lines.push(index * spacing) }
+  if lines.is_empty() { [low + low.floor_mod(2)] } else { lines }
 }
 
 // An even, round number of steps, which gives no more than about 20 lines.
