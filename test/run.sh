@@ -63,6 +63,9 @@ expect_exit 1 "$PROGRAM" --guide -o wedge.svg wedge
 expect_text err 'no floor fits'
 expect_text wedge.svg 'id="stranded"'
 
+printf 'start 0,0\nwalk 400 se ne\nwalk 1200 n\nwalk 400 nw sw\nwalk 400 s sw s se\n' > lopsided
+expect_exit 1 timeout 40 "$PROGRAM" lopsided -o /dev/null
+
 # A ballroom of 120,000 pieces, which takes some hundreds of thousands of flips.
 printf 'room 200 200\nhint 130,150 20\nhint 310,100 -12\nfix maple 130,152\n' > ballroom
 expect_exit 0 "$PROGRAM" ballroom
