@@ -63,8 +63,16 @@ expect_exit 1 "$PROGRAM" --guide -o wedge.svg wedge
 expect_text err 'no floor fits'
 expect_text wedge.svg 'id="stranded"'
 
-printf 'start 0,0\nwalk 400 se ne\nwalk 1200 n\nwalk 400 nw sw\nwalk 400 s sw s se\n' > lopsided
-expect_exit 1 timeout 40 "$PROGRAM" lopsided -o /dev/null
+# These leave hundreds of triangles over, and each one's shortage covers most of a million pieces.
+# They take a few seconds, unless the floor is searched once for each.
+expect_quick_refusal() {
+  { echo 'start 0,0'; printf 'walk %s\n' "$@"; } > lopsided
+  expect_exit 1 timeout 40 "$PROGRAM" lopsided -o /dev/null
+  expect_text err 'no floor fits'
+}
+expect_quick_refusal '400 se ne' '1200 n' '400 nw sw' '400 s sw s se'
+expect_quick_refusal '400 se ne' '400 n ne n nw' '400 nw sw' '1200 s'
+expect_quick_refusal '800 se' '400 ne' '800 n' '400 nw' '800 sw' '400 s'
 
 # A ballroom of 120,000 pieces, which takes some hundreds of thousands of flips.
 printf 'room 200 200\nhint 130,150 20\nhint 310,100 -12\nfix maple 130,152\n' > ballroom
