@@ -21,7 +21,7 @@
 - A fixed piece keeps its place in the picture, but has no height of its own, so it rides on a hill. Flips can't raise it, so it's laid at its final height, and `--flips 0` shows it on a mound.
 - A hint has to be inside the outline or on it, and a point can have only one. A fixed piece that sticks out or overlaps another is a mistake in the plan, with exit code 2.
 - A plan's numbers are whole, and within a billion of zero. `#` begins a comment.
-- The picture of an impossible plan goes where the floor would have gone, and replaces any old one. Its shortage is a small one, but not always the smallest, and there may be others.
+- The picture of an impossible plan goes where the floor would have gone, and replaces any old one. Its shortage is the smallest that a quick search finds. It can cover most of the floor, and there may be other, smaller ones.
 - The counts include the fixed pieces, and the summary goes to standard error.
 - `-o` may not name a file that ends with the plan's text, such as the plan itself or a copy, however the plan was given. That doesn't protect a plan that's changed on its way through a pipe, or one that the shell writes to with `>` or `>>`.
 - The same plan always gives the same picture.

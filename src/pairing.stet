@@ -54,17 +54,24 @@ fn Matching.pieces(self) -> List<Piece> {
   pieces
 }
 
+// The search for a small shortage may take as long as this many passes over the floor.
+const search_passes = 10
+
 // Each triangle that's left over gives a shortage, and a small one is the easiest to follow.
 // Returns none if no triangle is left over.
 fn Matching.smallest_shortage(self) -> Set<Triangle>? {
+  last = try @mates.find_last_where(mate => mate is none)
+  share = search_passes * @mates.size / @mates.count(mate => mate is none)
   var smallest: Set<Int>? = none
   for index, mate in @mates {
     if mate is none {
-      smallest = @rivals_of(index, smallest?.size else @mates.size) else smallest
+      smallest = @rivals_of(index, smallest?.size else share) else smallest
     }
   }
 
-  Set.of((try smallest).map(index => @triangles[index]))
+  // If they're all too large for their share of the search, any one will do.
+  rivals = smallest else @rivals_of(last, @mates.size) else panic("more rivals than triangles")
+  Set.of(rivals.map(index => @triangles[index]))
 }
 
 // A left-over triangle, those that took its partners, those that took their other partners, and so
