@@ -33,13 +33,13 @@ If no floor fits, as with `tmp/tumble examples/impossible.plan -o tmp/why.svg`, 
 
 The exit code is 0 for a floor, 1 if none fits, 2 for a bad plan or option, and 3 if the picture couldn't be written.
 
-Size is limited only by memory. A floor of 30,000 pieces takes a fraction of a second, and one of two million takes about a minute and 1.2 GB.
+Size is limited only by memory. A floor of 30,000 pieces takes a fraction of a second, and one of two million takes about a minute and 1.2 GB. It takes longer with thousands of hints or fixed pieces, or with a hill as wide as the floor, since each cube is a flip.
 
 ## How far it can be trusted
 
 **Proved,** from the plan as it was read to the floor that's handed to the drawing code
 - A flip leaves every triangle covered exactly once with nothing sticking out, and doesn't move a fixed piece or change the count of any wood. If its three pieces are loose and lie the right way, it turns them and no others.
-- The floor that's drawn has the plan's outline and fixed pieces. Reading the plan, and finding the triangles inside its outline, are only tested.
+- The floor that's drawn has the plan's outline and fixed pieces, and the code that shaped it was given all the plan's hints. Reading the plan, finding the triangles inside its outline, and the shaping itself are only tested.
 - The summary gives each wood the number of its pieces in that same floor. The counts in the picture's legend are only tested.
 - The summary has a line for each hint that this floor misses, and for no other. Measuring the floor's heights, and the wording of that line, are only tested.
 - The page has room for the whole outline, above the legend. That the pieces are then drawn in their places is only tested.
@@ -56,5 +56,5 @@ None of this proves that a run finishes, or that it has enough memory.
 - That the searches always find a floor or a shortage.
 - The heights, which are compared with a second way of measuring them.
 - That the hints are all met if any floor meets them, and are otherwise missed by as little as NOTES.md says. On small sites, the finished floor is compared with every possible tiling.
-- The shape of the hills between the hints.
+- The shape of the hills between the hints, and that no flip takes a point above both the ground and the highest hint, or below both the ground and the lowest.
 - The exit codes, that a picture is saved whole or not at all, and that `-o` doesn't overwrite the plan.

@@ -90,6 +90,15 @@ pub fn Floor.flip(edit self, center: Point, flip: Flip) -> Bool {
     }
   }
 
+  // The pieces really turn: a cube's top lies above the center, and a nook's floor below it.
+  claim if result { flip.lifts(center).all(piece => not @loose.has(piece)) }
+  claim if result {
+    @loose.has(Piece {
+      wood: :maple,
+      foot: if flip == :add_cube { center } else { center.step(:s) },
+    })
+  }
+
   (lifted, laid) = (flip.lifts(center), flip.lays(center))
   if not lifted.all(piece => @loose.has(piece)) { return false }
 

@@ -57,6 +57,8 @@ fn file_ends_with(path: Path, bytes: [u8]) -> Bool {
 }
 
 fn write_picture(options: Options, svg: Str) {
+  claim if succeeds { io.save_or_print returned _ }
+
   io.save_or_print(options.out?.path(), add => add(svg)) catch e { fail not_written(e) }
 }
 
@@ -103,6 +105,15 @@ fn run(options: Options) {
   // The floor that's drawn has the plan's outline and fixed pieces.
   claim before parquet.draw(drawn, _) {
     last read_plan returned given and identical(drawn.site, given.site)
+  }
+
+  // It was shaped by all the plan's hints, for as many flips as the user allowed.
+  claim before parquet.draw(drawn, _) {
+    last sculpt(_, wanted, limit) returned shaped
+      and identical(drawn, shaped.floor)
+      and limit == options.flips
+      and last read_plan returned given
+      and wanted == given.hints
   }
 
   // The summary is of that same floor, and of all the plan's hints.
