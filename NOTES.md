@@ -3,6 +3,7 @@
 ## Open questions
 - The spec doesn't say what a height is measured from. Here it counts the cubes that are added to the plain tumbling pattern at a grid point, toward the viewer, since that is what one flip changes.
 - The spec speaks of one outline, so a floor is one piece with no holes. Around a hole, heights could spiral like an Escher staircase, and a hint would have no meaning.
+- The spec gives no largest floor, so none is refused, and a slip such as `room 100000 100000` runs until memory is gone. A limit would turn that into a message, if the owner will name one.
 
 ## Rules that must always hold
 1. Every triangle inside my outline is covered exactly once, and no piece sticks out.
@@ -20,8 +21,9 @@
 - Ground level is the average height of the outline. Straight walls force patches of one wood, so the plain pattern only appears as far as they allow.
 - A fixed piece keeps its place in the picture, but has no height of its own, so it rides on a hill. Flips can't raise it, so it's laid at its final height, and `--flips 0` shows it on a mound.
 - A hint has to be inside the outline or on it, and a point can have only one. A fixed piece that sticks out or overlaps another is a mistake in the plan, with exit code 2.
-- A plan's numbers are whole, and within a billion of zero. `#` begins a comment.
+- A plan's numbers are whole, and within a billion of zero. `#` begins a comment. Lines end with LF or CR LF, and a CR alone counts as a space.
 - The picture of an impossible plan goes where the floor would have gone, and replaces any old one. Its shortage is the smallest that a quick search finds. It can cover most of the floor, and there may be other, smaller ones.
 - The counts include the fixed pieces, and the summary goes to standard error.
 - `-o` may not name a file that ends with the plan's text, such as the plan itself or a copy, however the plan was given. That doesn't protect a plan that's changed on its way through a pipe, or one that the shell writes to with `>` or `>>`.
+- If the picture is printed to a pipe that closes early, as with `| head`, the command stops quietly with exit code 141.
 - The same plan always gives the same picture.
