@@ -1,8 +1,6 @@
 # Notes
 
 ## Open questions
-- The spec doesn't say what a height is measured from. Here it counts the cubes that are added to the plain tumbling pattern at a grid point, toward the viewer, since that is what one flip changes.
-- The spec speaks of one outline, so a floor is one piece with no holes. Around a hole, heights could spiral like an Escher staircase, and a hint would have no meaning.
 - The spec gives no largest floor, so none is refused, and a slip such as `room 100000 100000` runs until memory is gone. A limit would turn that into a message, if the owner will name one.
 
 ## Rules that must always hold
@@ -14,11 +12,12 @@
 6. The counts that I'm given are those of the floor in the picture.
 
 ## Other rules
+- An outline is one loop, with no holes.
 - A hint is first cut back to what the outline and the fixed pieces allow it by itself. If hints then conflict, they share the difference, so that the worst further miss is as small as it can be, and no hint could come nearer without another giving way. A missed hint doesn't change the exit code.
 - A hint's default reach goes by the height that it can get, and is at least 6 steps. If a reach is too short for its height, the hill spreads further.
 - If walls or other hints force a point past its hint, the slopes around it are no bigger than the hint asked for. If they force it to the wrong side of the ground, it acts as a hint of 0.
 - Hills that overlap merge into a ridge and don't add up. A hint of 0 holds the ground down.
-- Ground level is the average height of the outline. Straight walls force patches of one wood, so the plain pattern only appears as far as they allow.
+- A height counts cubes toward the viewer, from ground level, which is the average height of the outline. Straight walls force patches of one wood, so the plain pattern only appears as far as they allow.
 - A fixed piece keeps its place in the picture, but has no height of its own, so it rides on a hill. Flips can't raise it, so it's laid at its final height, and `--flips 0` shows it on a mound.
 - A hint has to be inside the outline or on it, and a point can have only one. A fixed piece that sticks out or overlaps another is a mistake in the plan, with exit code 2.
 - A plan's numbers are whole, and within a billion of zero. `#` begins a comment. Lines end with LF or CR LF, and a CR alone counts as a space.

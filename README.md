@@ -29,6 +29,8 @@ Without `-o` the picture is printed, and a plan named `-` is read from standard 
 
 Columns count to the right and rows upward, and odd columns sit half a step higher. A floor can only be so steep: allow at least three steps of distance for each cube of height. A hint that can't be met is approached, and reported.
 
+Heights count from the outline's average, and a straight wall climbs or falls all along its length. So near the corners of an outline with straight walls, the floor isn't at height 0 even with no hints. The corners of examples/hexagon.plan are at 3 and -3 by turns.
+
 If no floor fits, as with `tmp/tumble examples/impossible.plan -o tmp/why.svg`, the picture marks some triangles in red, and in blue all the partners that they have, which are too few.
 
 The exit code is 0 for a floor, 1 if none fits, 2 for a bad plan or option, and 3 if the picture couldn't be written.

@@ -1,5 +1,5 @@
 import ./model { cubes_on }
-import ./samples { Kind, any_floor, fillable, random_floor }
+import ./samples { Kind, any_floor, fillable, hexagon, random_floor }
 
 test "every piece is a face of a cube" (kind: Kind, seed: Int) {
   floor = random_floor(fillable(kind, seed), seed)
@@ -39,4 +39,10 @@ test "a room's outline is at ground level, and so is a whole cube in it" {
   relief = Relief.of(floor)
   expect relief.points.all(point => relief.cubes(point) == 0)
   expect relief.height(Point.at(1, 1)) == 1
+}
+
+test "straight walls put their corners above and below the outline's average" {
+  edge = hexagon(18)
+  relief = Relief.of(any_floor(Site.new(edge)))
+  expect List.filled_by(6, wall => relief.cubes(edge.points[18 * wall])) == [-3, 3, -3, 3, -3, 3]
 }
