@@ -25,6 +25,17 @@ test "the stranded triangles and their partners are marked" {
   }
 }
 
+test "large numbers have no commas, in the words or in the picture" {
+  site = Site.new(samples.polygon([(46, :n), (46, :se), (46, :sw)]))
+  stranded = site.open.filter(triangle => triangle.pointing == :right)
+  shortage = Shortage.of(site, stranded) else panic("more triangles point right than left")
+  expect describe(shortage)
+    .starts_with("1081 triangles that point right have only 1035 free neighbors to pair with.")
+
+  svg = draw(site, shortage)
+  expect svg.contains(">need a partner: 1081<") and svg.contains(">partners available: 1035<")
+}
+
 // Each triangle that's drawn in a layer.
 fn seen_in(picture: Picture, id: Str, site: Site) -> List<Triangle> {
   picture.shapes_in(picture.layer(id)).map(corners => {
