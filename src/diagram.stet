@@ -16,7 +16,8 @@ pub fn describe(shortage: Shortage) -> Text {
   if shortage.partners.is_empty() {
     "the triangle with corners {corners} has no free neighbor to pair with"
   } else {
-    partners = shortage.partners.size.with_noun("free neighbor", "free neighbors")
+    count = shortage.partners.size
+    partners = if count == 1 { "1 free neighbor" } else { "{count} free neighbors" }
     "{shortage.stranded.size} triangles that point {first.pointing} have only {partners} to pair with. One has corners {corners}"
   }
 }
