@@ -1,6 +1,6 @@
 // A slow and obvious account of floors, which the other modules' tests compare with.
 import ./floor { Floor }
-import ./grid { Direction, Point, Triangle, Wood }
+import ./grid { Direction, Point, Pointing, Triangle, Wood }
 import ./site { Site }
 
 pub fn are_neighbors(a: Triangle, b: Triangle) -> Bool {
@@ -17,6 +17,29 @@ pub fn all_pairings(triangles: [Triangle]) -> List<List<(Triangle, Triangle)>> {
   }
 
   pairings
+}
+
+// Whether some `size` of the open triangles, which point one way, have fewer partners than that.
+// Triangles that point opposite ways share no partner, so a smallest shortage never mixes them.
+pub fn has_shortage_of(open: [Triangle], size: Int) -> Bool {
+  Pointing.all.any(pointing => {
+    partner_sets = open
+      .filter(triangle => triangle.pointing == pointing)
+      .map(triangle => { Set.of(open.filter(other => are_neighbors(triangle, other))) })
+
+    can_choose(size, partner_sets, Set(), size - 1)
+  })
+}
+
+// Whether `count` of the sets can be added to `chosen`, and leave it with no more than `at_most`.
+fn can_choose(count: Int, sets: [Set<Triangle>], chosen: Set<Triangle>, at_most: Int) -> Bool {
+  if chosen.size > at_most { return false }
+  if count == 0 { return true }
+  for index, set in sets {
+    if can_choose(count - 1, sets[index + 1..], chosen.union(set), at_most) { return true }
+  }
+
+  false
 }
 
 // Every floor of a small site.

@@ -1,5 +1,6 @@
+import random
 import ./grid { Point }
-import ./model { all_pairings, are_neighbors }
+import ./model { all_pairings, are_neighbors, has_shortage_of }
 import ./outline { Outline }
 import ./samples { fix_at_random, hexagon, patch, polygon }
 
@@ -23,6 +24,23 @@ test "a site is filled just when it can be" (seed: Int, size: u8, by_pairs: Bool
         == site.open.filter(open => shortage.stranded.any(each => are_neighbors(open, each)))
       expect shortage.partners.size == shortage.stranded.size - 1
     }
+  }
+}
+
+test "no six or fewer triangles make a smaller shortage than the one that's found" (
+  seed: Int,
+  size: u8,
+  by_pairs: Bool,
+) {
+  var site = Site.new(patch(seed, 20 + size % 40, by_pairs).0), rng = random.new(seed)
+  for _ in 0..6 {
+    if pair(site) is :impossible(shortage) {
+      for fewer in 1..=min(shortage.stranded.size - 1, 6) {
+        expect not has_shortage_of(site.open.keys(), fewer)
+      }
+    }
+
+    fix_at_random(edit site, rng.below(1000), 1)
   }
 }
 
