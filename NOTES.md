@@ -7,7 +7,7 @@
 1. Every triangle inside my outline is covered exactly once, and no piece sticks out.
 2. The pieces that I fixed never move.
 3. Flips never change how many pieces of each wood I have to cut.
-4. My outline is only called impossible if it is, and then I'm shown triangles that really have too few partners.
+4. My outline is only called impossible if it is, and then I'm shown triangles that really have too few partners. If six or fewer would show that, no more are marked than needed.
 5. If some floor meets all my hints, I get one that does. Any hint that's missed is reported.
 6. The counts that I'm given are those of the floor in the picture.
 
@@ -21,7 +21,7 @@
 - A fixed piece keeps its place in the picture, but has no height of its own, so it rides on a hill. Flips can't raise it, so it's laid at its final height, and `--flips 0` shows it on a mound.
 - A hint has to be inside the outline or on it, and a point can have only one. A fixed piece that sticks out or overlaps another is a mistake in the plan, with exit code 2.
 - A plan's numbers are whole, and within a billion of zero. `#` begins a comment. Lines end with LF or CR LF, and a CR alone counts as a space.
-- The picture of an impossible plan goes where the floor would have gone, and replaces any old one. Its shortage is the smallest that a quick search finds. It can cover most of the floor, and there may be other, smaller ones.
+- The picture of an impossible plan goes where the floor would have gone, and replaces any old one. If no shortage has six triangles or fewer, it marks the smallest that a quick search finds. That can cover most of the floor, and there may be other, smaller ones.
 - The counts include the fixed pieces, and the summary goes to standard error.
 - `-o` may not name a file that ends with the plan's text, such as the plan itself or a copy, however the plan was given. That doesn't protect a plan that's changed on its way through a pipe, or one that the shell writes to with `>` or `>>`.
 - If the picture is printed to a pipe that closes early, as with `| head`, the command stops quietly with exit code 141.

@@ -31,7 +31,7 @@ Columns count to the right and rows upward, and odd columns sit half a step high
 
 Heights count from the outline's average, and a straight wall climbs or falls all along its length. So near the corners of an outline with straight walls, the floor isn't at height 0 even with no hints. The corners of examples/hexagon.plan are at 3 and -3 by turns.
 
-If no floor fits, as with `tmp/tumble examples/impossible.plan -o tmp/why.svg`, the picture marks some triangles in red, and in blue all the partners that they have, which are too few.
+If no floor fits, as with `tmp/tumble examples/impossible.plan -o tmp/why.svg`, the picture marks some triangles in red, and in blue all the partners that they have, which are too few. If six red triangles or fewer can show that, it marks as few as possible.
 
 The exit code is 0 for a floor, 1 if none fits, 2 for a bad plan or option, and 3 if the picture couldn't be written.
 
@@ -56,6 +56,7 @@ None of this proves that a run finishes, or that it has enough memory.
 - Reading the plan, and finding the triangles inside its outline.
 - The pictures. Tests read the SVG back, and check each piece's place and color, the marked triangles, the legend, the guide, and that the floor is on the page. Generated plans go through the whole command, and the summary is compared with what its picture shows.
 - That the searches always find a floor or a shortage.
+- That the marked shortage is a smallest one, if any has six triangles or fewer. On small sites, it's compared with every set of that many.
 - The heights, which are compared with a second way of measuring them.
 - That the hints are all met if any floor meets them, and are otherwise missed by as little as NOTES.md says. On small sites, the finished floor is compared with every possible tiling.
 - The shape of the hills between the hints, and that no flip takes a point above both the ground and the highest hint, or below both the ground and the lowest.

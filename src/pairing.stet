@@ -54,12 +54,25 @@ fn Matching.pieces(self) -> List<Piece> {
   pieces
 }
 
-// The search for a small shortage may take as long as this many passes over the floor.
+// A shortage of up to this many triangles is never overlooked for a larger one.
+const small_shortage = 6
+
+// A small shortage is the easiest to follow. Returns none if no triangle is left over.
+fn Matching.smallest_shortage(self) -> Set<Triangle>? {
+  var stranded = (try @fewest_rivals()).into_list()
+  while @shortage_within(min(stranded.size - 1, small_shortage)) is some(smaller) {
+    stranded = smaller
+  }
+
+  Set.of(stranded.map(index => @triangles[index]))
+}
+
+// The search among the rivals may take as long as this many passes over the floor.
 const search_passes = 10
 
-// Each triangle that's left over gives a shortage, and a small one is the easiest to follow.
-// Returns none if no triangle is left over.
-fn Matching.smallest_shortage(self) -> Set<Triangle>? {
+// The rivals of each left-over triangle are a shortage. They can be most of the floor even if a
+// small one exists, since its partners may have been taken by triangles outside it.
+fn Matching.fewest_rivals(self) -> Set<Int>? {
   last = try @mates.find_last_where(mate => mate is none)
   share = search_passes * @mates.size / @mates.count(mate => mate is none)
   var smallest: Set<Int>? = none
@@ -70,8 +83,7 @@ fn Matching.smallest_shortage(self) -> Set<Triangle>? {
   }
 
   // If they're all too large for their share of the search, any one will do.
-  rivals = smallest else @rivals_of(last, @mates.size) else panic("more rivals than triangles")
-  Set.of(rivals.map(index => @triangles[index]))
+  smallest else @rivals_of(last, @mates.size) else panic("more rivals than triangles")
 }
 
 // A left-over triangle, those that took its partners, those that took their other partners, and so
@@ -88,4 +100,45 @@ fn Matching.rivals_of(self, left_over: Int, at_most: Int) -> Set<Int>? {
   }
 
   rivals
+}
+
+// Some triangles that are linked by the partners that they share, and all their partners.
+type Cluster { members: List<Int> = [], partners: List<Int> = [] }
+
+// Returns none only if no shortage has `at_most` triangles or fewer.
+//
+// Every shortage has a left-over triangle. A smallest one is also a cluster, or else one of its
+// parts would be short by itself.
+fn Matching.shortage_within(self, at_most: Int) -> List<Int>? {
+  var cluster = Cluster {}
+  for index, mate in @mates {
+    if mate is none and @grow(edit cluster, index, at_most) { return cluster.members }
+  }
+
+  none
+}
+
+// Adds `newcomer`, and then tries every way to grow the cluster into a shortage of no more than
+// `at_most` triangles. If there's none, it returns false and leaves the cluster as it was.
+//
+// Members join in the order of the partners that bring them in, so the first `done` are skipped.
+fn Matching.grow(self, edit cluster: Cluster, newcomer: Int, at_most: Int, done: Int = 0) -> Bool {
+  partners_before = cluster.partners.size
+  cluster.members.push(newcomer)
+  for partner in @neighbors.successors(newcomer) { cluster.partners.push_unique(partner) }
+
+  // Growing never loses a partner, so on open floor the search ends by the third triangle.
+  if cluster.partners.size < at_most {
+    if cluster.partners.size < cluster.members.size { return true }
+    for index in done..cluster.partners.size {
+      for rival in @neighbors.successors(cluster.partners[index]) {
+        if cluster.members.has(rival) { continue }
+        if @grow(edit cluster, rival, at_most, done: index) { return true }
+      }
+    }
+  }
+
+  _ = cluster.members.pop()
+  cluster.partners.truncate(partners_before)
+  false
 }

@@ -40,8 +40,26 @@ test "no six or fewer triangles make a smaller shortage than the one that's foun
       }
     }
 
+    // The rivals are often a smallest shortage already, so the other search is also tried alone.
+    matching = Matching.largest(site.open)
+    sizes = [1, 2, 3, 4, 5, 6]
+    expect sizes.find_where(count => matching.shortage_within(count) is not none)
+      == sizes.find_where(count => has_shortage_of(site.open.keys(), count))
+
     fix_at_random(edit site, rng.below(1000), 1)
   }
+}
+
+test "a shortage of just six is found where the rivals are more" {
+  var site = Site.new(polygon([(1, :se), (4, :ne), (6, :n), (4, :nw), (1, :sw), (9, :s)]))
+  site.fix(Piece { wood: :maple, foot: Point.at(2, 4) })
+  site.fix(Piece { wood: :walnut, foot: Point.at(2, 6) })
+  site.fix(Piece { wood: :walnut, foot: Point.at(4, 6) })
+  site.fix(Piece { wood: :maple, foot: Point.at(1, 8) })
+  site.fix(Piece { wood: :maple, foot: Point.at(2, 1) })
+
+  expect Matching.largest(site.open).fewest_rivals()?.size == 10
+  expect shortage_in(site).stranded.size == 6
 }
 
 test "a hexagon takes the same number of each wood" {
