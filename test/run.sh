@@ -77,6 +77,11 @@ expect_quick_refusal '800 se' '400 ne' '800 n' '400 nw' '800 sw' '400 s'
 # This corridor leaves 100,000 over, and each is searched in vain for a shortage of six or fewer.
 expect_quick_refusal '1 se ne' '300000 n' '1 nw sw' '100000 s sw s se'
 
+printf 'room 4200 3600\n' > millimetres
+expect_exit 2 timeout 10 "$PROGRAM" millimetres
+expect_text err 'too large'
+[ ! -s out ]
+
 # A ballroom of 120,000 pieces, which takes some hundreds of thousands of flips.
 printf 'room 200 200\nhint 130,150 20\nhint 310,100 -12\nfix maple 130,152\n' > ballroom
 expect_exit 0 "$PROGRAM" ballroom
