@@ -77,10 +77,50 @@ expect_quick_refusal '800 se' '400 ne' '800 n' '400 nw' '800 sw' '400 s'
 # This corridor leaves 100,000 over, and each is searched in vain for a shortage of six or fewer.
 expect_quick_refusal '1 se ne' '300000 n' '1 nw sw' '100000 s sw s se'
 
-printf 'room 4200 3600\n' > millimetres
-expect_exit 2 timeout 10 "$PROGRAM" millimetres
-expect_text err 'too large'
-[ ! -s out ]
+# However large a plan's numbers are, its mistake is soon reported, and no picture is touched.
+expect_quick_mistake() {
+  for options in '' '-o hall.svg' '-o absent.svg'; do
+    expect_exit 2 timeout 10 "$PROGRAM" huge $options
+    expect_text err "$1"
+    [ ! -s out ]
+  done
+
+  cmp hall.svg kept.svg
+  [ ! -e absent.svg ]
+}
+huge_walk() { { echo 'start 0,0'; printf 'walk %s\n' "$@"; } > huge; }
+cp hall.svg kept.svg
+too_large='too large: a floor can have at most 3000000 pieces'
+billion=1000000000
+
+for size in '1000 1001' '1 1000001' '4200 3600' "1 $billion" "$billion 1" "$billion $billion"; do
+  echo "room $size" > huge
+  expect_quick_mistake "$too_large"
+done
+
+for side in 1001 $billion; do
+  huge_walk "$side se" "$side ne" "$side n" "$side nw" "$side sw" "$side s"
+  expect_quick_mistake "$too_large"
+done
+
+for length in 3000001 $billion; do
+  huge_walk '1 n' "$length ne" '1 s' "$length sw"
+  expect_quick_mistake "$too_large"
+done
+
+huge_walk '2450 ne' '2450 nw' '2450 s'
+expect_quick_mistake "$too_large"
+
+# These enclose little or nothing, however long they are.
+huge_walk "$billion n" "$billion s"
+expect_quick_mistake 'touches itself'
+huge_walk "$billion n se sw"
+expect_quick_mistake 'touches itself at 0,0'
+
+# Only the area counts, and not the width or the height.
+huge_walk '20000 ne' '1 n' '20000 sw' '1 s'
+expect_exit 0 "$PROGRAM" huge -o strip.svg
+expect_text err 'walnut: 20000'
 
 # A ballroom of 120,000 pieces, which takes some hundreds of thousands of flips.
 printf 'room 200 200\nhint 130,150 20\nhint 310,100 -12\nfix maple 130,152\n' > ballroom
