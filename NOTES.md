@@ -1,7 +1,7 @@
 # Notes
 
 ## Open questions
-- The spec gives no largest floor, so none is refused, and a slip such as `room 100000 100000` runs until memory is gone. A limit would turn that into a message, if the owner will name one.
+- How large is an outline that crosses itself? It's refused either way, and only the message differs. If it touches itself within about 6000000 steps, that's what's reported. Past that, ground that it circles twice counts twice, so it may be called too large.
 
 ## Rules that must always hold
 1. Every triangle inside my outline is covered exactly once, and no piece sticks out.
@@ -10,6 +10,7 @@
 4. My outline is only called impossible if it is, and then I'm shown triangles that really have too few partners. If six or fewer would show that, no more are marked than needed.
 5. If some floor meets all my hints, I get one that does. Any hint that's missed is reported.
 6. The counts that I'm given are those of the floor in the picture.
+7. My plan is refused, within a few seconds, if its outline encloses more than 6000000 triangles (3000000 pieces), counting those under fixed pieces. No other plan is refused for its size.
 
 ## Other rules
 - An outline is one loop, with no holes.
@@ -20,6 +21,7 @@
 - A height counts cubes toward the viewer, from ground level, which is the average height of the outline. Straight walls force patches of one wood, so the plain pattern only appears as far as they allow.
 - A fixed piece keeps its place in the picture, but has no height of its own, so it rides on a hill. Flips can't raise it, so it's laid at its final height, and `--flips 0` shows it on a mound.
 - A hint has to be inside the outline or on it, and a point can have only one. A fixed piece that sticks out or overlaps another is a mistake in the plan, with exit code 2.
+- An outline that doesn't return to its start is reported as that, however large it is. One that first touches itself after about 6000000 steps is refused without naming the point.
 - A plan's numbers are whole, and within a billion of zero. `#` begins a comment. Lines end with LF or CR LF, and a CR alone counts as a space.
 - The picture of an impossible plan goes where the floor would have gone, and replaces any old one. If no shortage has six triangles or fewer, it marks the smallest that a quick search finds. That can cover most of the floor, and there may be other, smaller ones.
 - The counts include the fixed pieces, and the summary goes to standard error.

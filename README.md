@@ -35,11 +35,14 @@ If no floor fits, as with `tmp/tumble examples/impossible.plan -o tmp/why.svg`, 
 
 The exit code is 0 for a floor, 1 if none fits, 2 for a bad plan or option, and 3 if the picture couldn't be written.
 
-Size is limited only by memory. A floor of 30,000 pieces takes a fraction of a second, and one of two million takes about a minute and 1.2 GB. It takes longer with thousands of hints or fixed pieces, or with a hill as wide as the floor, since each cube is a flip.
+The largest floor is 3000000 pieces, including the fixed ones, so `room 1000 1000` is just allowed. An outline that encloses more than their 6000000 triangles is refused as a bad plan, whatever its shape.
+
+A floor of 30000 pieces takes a fraction of a second, and the largest takes up to a minute and 2 to 3 GB. It takes longer with thousands of hints or fixed pieces, or with a hill as wide as the floor, since each cube is a flip.
 
 ## How far it can be trusted
 
 **Proved,** from the plan as it was read to the floor that's handed to the drawing code
+- A `room` is refused just when its cubes make more than 3000000 pieces. A `walk` is only accepted if its measured area is within the limit, and only called too large if it's over. Measuring that area, and that a walk's limit is the same as a room's, are only tested.
 - A flip leaves every triangle covered exactly once with nothing sticking out, and doesn't move a fixed piece or change the count of any wood. If its three pieces are loose and lie the right way, it turns them and no others.
 - The floor that's drawn has the plan's outline and fixed pieces, and the code that shaped it was given all the plan's hints. Reading the plan, finding the triangles inside its outline, and the shaping itself are only tested.
 - The summary gives each wood the number of its pieces in that same floor. The counts in the picture's legend are only tested.

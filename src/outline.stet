@@ -4,14 +4,23 @@ import ./grid { Direction, Point, Triangle }
 // A stretch of an outline, which takes these steps in turn, `times` times over.
 pub data Walk { times: Size, steps: List<Direction> }
 
-pub type Flaw = too_short | not_closed(start: Point, end: Point) | touches_itself(Point)
+const max_pieces = 3_000_000
+
+pub type Flaw =
+  | too_short
+  | too_large
+  | not_closed(start: Point, end: Point)
+  | touches_itself(Point)
+  | touches_itself_far_along
 
 pub Flaw is Shown {
   fn text(self) -> Text {
     match self {
       :too_short => "the outline needs at least three steps"
+      :too_large => "the outline is too large: a floor can have at most {max_pieces} pieces"
       :not_closed(start, end) => "the outline starts at {start} but ends at {end}"
       :touches_itself(point) => "the outline touches itself at {point}"
+      :touches_itself_far_along => "the outline touches itself, too far along to say where"
     }
   }
 }
@@ -19,23 +28,59 @@ pub Flaw is Shown {
 // Each point is one step from the next, the last is one step from the first, and none repeats.
 pub type Outline { pub readonly points: List<Point> } where points.size >= 3
 
-pub fn Outline.walk(start: Point, walks: [Walk]) -> Outline {
+// Only tests pass their own `max_triangles`.
+pub fn Outline.walk(start: Point, walks: [Walk], max_triangles: Size = 2 * max_pieces) -> Outline {
+  claim if succeeds { area_of(walks) <= max_triangles }
+  claim if fails Flaw.too_large { area_of(walks) > max_triangles }
+
   // This is found by arithmetic first, so that a mistyped length is refused without being walked.
   end = end_of(start, walks)
   if end != start { fail Flaw.not_closed(start, end) }
 
+  length = walks.sum(walk => walk.times * walk.steps.size)
+  if length < 3 { fail Flaw.too_short }
+
+  // A loop that doesn't touch itself has at most two more steps than triangles (Pick's theorem), so
+  // this gets past the end of any that's allowed. It comes first, since a loop that goes around
+  // twice has its area counted twice.
+  points = first_points(start, walks, at_most: max_triangles + 3)
+  area = area_of(walks)
+  if length > area + 2 { fail Flaw.touches_itself_far_along }
+  if area > max_triangles { fail Flaw.too_large }
+  Outline { points }
+}
+
+// Fails if any of them repeats.
+fn first_points(start: Point, walks: [Walk], at_most: Int) -> List<Point> {
   var visited = Set<Point>(), here = start
   for walk in walks {
     for _ in 0..walk.times {
       for direction in walk.steps {
         if not visited.add(here) { fail Flaw.touches_itself(here) }
+        if visited.size == at_most { return visited.into_list() }
         here = here.step(direction)
       }
     }
   }
 
-  if visited.size < 3 { fail Flaw.too_short }
-  Outline { points: visited.into_list() }
+  visited.into_list()
+}
+
+// How many triangles a closed walk encloses, by the shoelace formula.
+fn area_of(walks: [Walk]) -> i128 {
+  var area = i128(0), start = Point.at(0, 0)
+  for walk in walks {
+    // Each repeat lies further along one line, so it sweeps as much as the first.
+    var here = start
+    for step in walk.steps {
+      area += i128(walk.times) * (here.x * step.dy - here.y * step.dx)
+      here = here.step(step)
+    }
+
+    start = end_of(start, [walk])
+  }
+
+  area.abs()
 }
 
 fn end_of(start: Point, walks: [Walk]) -> Point {
@@ -49,6 +94,11 @@ fn end_of(start: Point, walks: [Walk]) -> Point {
 // fits exactly. Every second row is set half a cube to the right.
 pub fn Outline.room(across: Size, rows: Size) -> Outline {
   require across >= 1, rows >= 1
+
+  // Each cube is three pieces.
+  claim fails == (3 * across * rows > 3_000_000)
+
+  if across > max_pieces / 3 / rows { fail Flaw.too_large }
 
   var right_side: List<Direction> = [:n], left_side: List<Direction> = [:s]
   for row in 1..rows {

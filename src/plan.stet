@@ -94,12 +94,16 @@ fn Draft.extend(edit self, take walk: Walk) {
 }
 
 fn Draft.outline(self) -> Outline {
-  match @shape {
-    none => fail Mistake { line: none, message: "there's no outline: give a `room` or a `start`" }
-    some(:room(across, rows)) => Outline.room(across, rows)
-    some(:walked(start, walks)) => Outline.walk(start, walks) catch flaw {
-      fail Mistake { line: none, message: "{flaw}" }
-    }
+  shape = @shape
+    else fail Mistake { line: none, message: "there's no outline: give a `room` or a `start`" }
+
+  shape.outline() catch flaw { fail Mistake { line: none, message: "{flaw}" } }
+}
+
+fn Shape.outline(self) -> Outline {
+  match self {
+    :room(across, rows) => Outline.room(across, rows)
+    :walked(start, walks) => Outline.walk(start, walks)
   }
 }
 
