@@ -42,7 +42,7 @@ A floor of 30000 pieces takes a fraction of a second, and the largest takes up t
 ## How far it can be trusted
 
 **Proved,** from the plan as it was read to the floor that's handed to the drawing code
-- A `room` is refused just when its cubes make more than 3000000 pieces. A `walk` is only accepted if its measured area is within the limit, and only called too large if it's over. Measuring that area, and that a walk's limit is the same as a room's, are only tested.
+- A `room` is refused for its size just when its cubes make more than 3000000 pieces. A `walk` is only accepted if its measured area is within the limit, and only called too large if it's over. Measuring that area, and that a walk's limit is the same as a room's, are only tested.
 - A flip leaves every triangle covered exactly once with nothing sticking out, and doesn't move a fixed piece or change the count of any wood. If its three pieces are loose and lie the right way, it turns them and no others.
 - The floor that's drawn has the plan's outline and fixed pieces, and the code that shaped it was given all the plan's hints. Reading the plan, finding the triangles inside its outline, and the shaping itself are only tested.
 - The summary gives each wood the number of its pieces in that same floor. The counts in the picture's legend are only tested.
@@ -63,4 +63,5 @@ None of this proves that a run finishes, or that it has enough memory.
 - The heights, which are compared with a second way of measuring them.
 - That the hints are all met if any floor meets them, and are otherwise missed by as little as NOTES.md says. On small sites, the finished floor is compared with every possible tiling.
 - The shape of the hills between the hints, and that no flip takes a point above both the ground and the highest hint, or below both the ground and the lowest.
+- That a plan which is too large is refused quickly, and that the largest floors are laid. The second is in slow/largest.sh, which has to be run by hand.
 - The exit codes, that a picture is saved whole or not at all, and that `-o` doesn't overwrite the plan.

@@ -63,6 +63,10 @@ expect_exit 1 "$PROGRAM" --guide -o wedge.svg wedge
 expect_text err 'no floor fits'
 expect_text wedge.svg 'id="stranded"'
 
+{ echo 'start 0,0'; printf 'walk %s\n' '60 se' '61 ne' '60 n' '61 nw' '60 sw' '61 s'; } > uneven
+expect_exit 1 "$PROGRAM" uneven -o uneven.svg
+expect_text err '10981 triangles that point right have only 10980 free neighbors'
+
 # These leave hundreds of triangles over, and each one's shortage covers most of a million pieces.
 # They take a few seconds, unless the floor is searched once for each.
 expect_quick_refusal() {

@@ -1,0 +1,14 @@
+#!/bin/sh
+# Lays the largest floors that are allowed, which takes over a minute and about 3 GB.
+# Run it as `PROGRAM=tmp/tumble slow/largest.sh`.
+set -eu
+
+expect_walnut() {
+  summary=$("$PROGRAM" - -o /dev/null 2>&1) || { echo "$summary"; exit 1; }
+  echo "$summary" | grep -qx "walnut: $1" || { echo "expected $1 of walnut: $summary"; exit 1; }
+}
+
+echo 'room 1000 1000' | expect_walnut 1000000
+
+# No floor that's allowed has a longer edge than this strip.
+printf 'start 0,0\nwalk 3000000 ne\nwalk 1 n\nwalk 3000000 sw\nwalk 1 s\n' | expect_walnut 3000000
