@@ -1,7 +1,7 @@
 # Notes
 
 ## Open questions
-- How large is an outline that crosses itself? It's refused either way, and only the message differs. If it touches itself within about 6000000 steps, that's what's reported. Past that, ground that it circles twice counts twice, so it may be called too large.
+None.
 
 ## Rules that must always hold
 1. Every triangle inside my outline is covered exactly once, and no piece sticks out.
@@ -10,7 +10,9 @@
 4. My outline is only called impossible if it is, and then I'm shown triangles that really have too few partners. If six or fewer would show that, no more are marked than needed.
 5. If some floor meets all my hints, I get one that does. Any hint that's missed is reported.
 6. The counts that I'm given are those of the floor in the picture.
-7. My plan is refused, within a few seconds, if its outline encloses more than 6000000 triangles (3000000 pieces), counting those under fixed pieces. No other plan is refused for its size.
+7. My plan is refused, within a few seconds, if its outline encloses more than 6000000 triangles (3000000 pieces), counting those under fixed pieces. Within `walls`, whole and cut pieces count alike. No other plan is refused for its size.
+8. The whole pieces and the kept parts of the cut ones cover my measured room exactly once. Cut pieces stay as the plain pattern has them.
+9. The cutting list has every cut piece of the picture exactly once, and depends only on `side` and `walls`.
 
 ## Other rules
 - An outline is one loop, with no holes.
@@ -18,10 +20,14 @@
 - A hint's default reach goes by the height that it can get, and is at least 6 steps. If a reach is too short for its height, the hill spreads further.
 - If walls or other hints force a point past its hint, the slopes around it are no bigger than the hint asked for. If they force it to the wrong side of the ground, it acts as a hint of 0.
 - Hills that overlap merge into a ridge and don't add up. A hint of 0 holds the ground down.
-- A height counts cubes toward the viewer, from ground level, which is the average height of the outline. Straight walls force patches of one wood, so the plain pattern only appears as far as they allow.
+- A height counts cubes toward the viewer, from ground level, which is the average height of the outline. A straight `walk` forces patches of one wood, so the plain pattern only appears as far as it allows. Within `walls`, ground level is the plain pattern, and every corner of a cut piece stays there.
 - A fixed piece keeps its place in the picture, but has no height of its own, so it rides on a hill. Flips can't raise it, so it's laid at its final height, and `--flips 0` shows it on a mound.
-- A hint has to be inside the outline or on it, and a point can have only one. A fixed piece that sticks out or overlaps another is a mistake in the plan, with exit code 2.
-- An outline that doesn't return to its start is reported as that, however large it is. One that first touches itself after about 6000000 steps is refused without naming the point.
+- A hint has to be inside the outline or on it, so not at a corner that's sawn off, and a point can have only one. A fixed piece that sticks out, or overlaps a fixed or cut one, is a mistake in the plan, with exit code 2.
+- An outline that doesn't return to its start is reported as that, however large it is. One that first touches itself after about 6000000 steps is refused without naming the point. A `walk` that crosses itself may be reported as that or as too large.
+- `walls` that cross or touch are reported as that, however large the room is.
+- A corner may lie on the straight line between its neighbors. It still makes two walls, so a piece that holds it gets two cuts.
+- In the picture of an impossible plan, cut pieces are gray like fixed ones. `--guide` only outlines the pieces that the plan fixes, and adds nothing to a cutting list.
+- A cutting list is saved like a picture: whole or not at all, never over the plan, and with exit code 3 if it can't be written.
 - A plan's numbers are whole, and within a billion of zero. `#` begins a comment. Lines end with LF or CR LF, and a CR alone counts as a space.
 - The picture of an impossible plan goes where the floor would have gone, and replaces any old one. If no shortage has six triangles or fewer, it marks the smallest that a quick search finds. That can cover most of the floor, and there may be other, smaller ones.
 - The counts include the fixed pieces, and the summary goes to standard error.
