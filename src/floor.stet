@@ -1,5 +1,5 @@
 // A finished floor, and the flip, which is the only way to change one.
-import ./grid { Piece, Point, Triangle, Wood, covers }
+import ./grid { Piece, Point, Triangle, Wood, covers, cube_around }
 import ./site { Site, layers }
 
 // `loose` holds every piece that isn't fixed.
@@ -48,14 +48,6 @@ pub fn Floor.count(self, wood: Wood) -> Int {
 // The six triangles around a point can be filled in two ways, which look like a cube and like the
 // nook that a cube would sit in. Half a turn changes one into the other.
 pub type Flip = add_cube | remove_cube
-
-fn cube_around(center: Point) -> [Piece; 3] {
-  [
-    Piece { wood: :maple, foot: center },
-    Piece { wood: :cherry, foot: center.step(:s) },
-    Piece { wood: :walnut, foot: center.step(:s) },
-  ]
-}
 
 fn nook_around(center: Point) -> [Piece; 3] {
   [

@@ -94,6 +94,19 @@ pub fn Triangle.piece(self, wood: Wood) -> Piece {
 // The neighbor with which the triangle would make a piece of this wood.
 pub fn Triangle.partner(self, wood: Wood) -> Triangle { @piece(wood).half(@pointing.opposite()) }
 
+// The three faces of a whole cube.
+pub fn cube_around(center: Point) -> [Piece; 3] {
+  [
+    Piece { wood: :maple, foot: center },
+    Piece { wood: :cherry, foot: center.step(:s) },
+    Piece { wood: :walnut, foot: center.step(:s) },
+  ]
+}
+
+// The point's height in thirds of a cube, in the plain pattern that has a maple foot at 0,0. It's 1
+// just at the centers of that pattern's cubes.
+pub fn Point.plain_height(self) -> Int { 1 - (@x - @y).floor_mod(3) }
+
 // A piece's corners, seen as a face of a cube. `near` is the closest to the viewer and `far` the
 // furthest, and the short diagonal joins them.
 pub data Corners { near: Point, far: Point, sides: [Point; 2] }

@@ -1,0 +1,78 @@
+// A slow and obvious account of measured rooms, in millimetres. It uses floats, so it only suits
+// small rooms, where anything within `hair` of a tie is one.
+import random
+import ./grid { Piece, Point }
+import ./walls { Corner, Wall, Walls }
+
+const hair = 1e-9
+
+pub data Mark { x: F64, y: F64 }
+
+pub fn mark_of(point: Point, side: Int) -> Mark {
+  rows = F64(point.row()) + F64(point.x.floor_mod(2)) / 2.0
+  Mark { x: F64(point.x * side) * F64(3).sqrt() / 2.0, y: rows * F64(side) }
+}
+
+pub fn mark_at(corner: Corner) -> Mark { Mark { x: F64(corner.x), y: F64(corner.y) } }
+
+// How far the mark is to the left of the line from `a` to `b`.
+fn Mark.left_of(self, a: Mark, b: Mark) -> F64 {
+  ((b.x - a.x) * (@y - a.y) - (b.y - a.y) * (@x - a.x)) / (b.x - a.x).hypot(b.y - a.y)
+}
+
+fn Mark.toward(self, other: Mark, share: F64) -> Mark {
+  Mark { x: @x + share * (other.x - @x), y: @y + share * (other.y - @y) }
+}
+
+// Each has the piece on its left.
+fn sides_of(piece: Piece, side: Int) -> List<(Mark, Mark)> {
+  var ring = piece.corners().ring().map(corner => mark_of(corner, side))
+  if ring[2].left_of(ring[0], ring[1]) < 0.0 { ring.reverse() }
+  List.filled_by(4, index => (ring[index], ring[(index + 1) % 4]))
+}
+
+// The ends of the wall's stretch within the piece, if it passes through.
+pub fn saw_line(wall: Wall, piece: Piece, side: Int) -> (Mark, Mark)? {
+  var from = mark_at(wall.from), to = mark_at(wall.to)
+  sides = sides_of(piece, side)
+  for (a, b) in sides {
+    (first, second) = (from.left_of(a, b), to.left_of(a, b))
+    if first < hair and second < hair { return none }
+    if first < 0.0 { from = from.toward(to, first / (first - second)) }
+    if second < 0.0 { to = from.toward(to, first / (first - second)) }
+  }
+
+  middle = from.toward(to, 0.5)
+  if sides.all(((a, b)) => middle.left_of(a, b) > hair) { (from, to) } else { none }
+}
+
+// Rows of whole cubes, every second one set half a cube over. They cover any `random_room`.
+pub fn plain_pattern() -> List<Piece> {
+  var pieces = List<Piece>()
+  for row in -4..=4 {
+    for place in -4..=4 {
+      center = Point.at(2 * place + row.floor_mod(2), (3 * row).floor_div(2))
+      pieces.push(Piece { wood: :maple, foot: center })
+      pieces.push(Piece { wood: :cherry, foot: center.step(:s) })
+      pieces.push(Piece { wood: :walnut, foot: center.step(:s) })
+    }
+  }
+
+  pieces
+}
+
+// A side, and walls within five sides of zero. Their corners are often at round numbers, so that
+// they run along grid lines and through grid points, and some rooms are smaller than a piece.
+pub fn random_room(seed: Int) -> (Int, Walls) {
+  var rng = random.new(seed)
+  side = [10, 11, 75, 100][rng.below(4)]
+  (unit, span) = [(1, 5), (1, 5 * side), (side / 2, 10), (side, 2), (side, 5)][rng.below(5)]
+  count = rng.between(3, 8)
+  loop {
+    corners = List.filled_by(count, _ => {
+      Corner { x: unit * rng.between(-span, span), y: unit * rng.between(-span, span) }
+    })
+
+    return (side, Walls.join(corners) catch _ { continue })
+  }
+}
