@@ -107,6 +107,22 @@ pub fn cube_around(center: Point) -> [Piece; 3] {
 // just at the centers of that pattern's cubes.
 pub fn Point.plain_height(self) -> Int { 1 - (@x - @y).floor_mod(3) }
 
+// The piece of that pattern that lies on the triangle.
+pub fn Triangle.plain_piece(self) -> Piece {
+  claim covers(result, self) and result.corners().near.plain_height() == 1
+
+  @piece(match (@base.plain_height(), @pointing) {
+    (1, _) => :maple
+    (0, :left) | (-1, :right) => :cherry
+    else => :walnut
+  })
+}
+
+// The plain pattern's pieces don't overlap: both halves of each agree that it's theirs.
+pub proof fn plain_pieces_fit(triangle: Triangle, other: Triangle) {
+  claim if covers(triangle.plain_piece(), other) { other.plain_piece() == triangle.plain_piece() }
+}
+
 // A piece's corners, seen as a face of a cube. `near` is the closest to the viewer and `far` the
 // furthest, and the short diagonal joins them.
 pub data Corners { near: Point, far: Point, sides: [Point; 2] }

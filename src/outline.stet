@@ -4,7 +4,7 @@ import ./grid { Direction, Point, Triangle }
 // A stretch of an outline, which takes these steps in turn, `times` times over.
 pub data Walk { times: Size, steps: List<Direction> }
 
-const max_pieces = 3_000_000
+pub const max_pieces = 3_000_000
 
 pub type Flaw =
   | too_short
@@ -143,7 +143,7 @@ pub fn Outline.triangles(self) -> List<Triangle> {
 }
 
 // A strip is numbered by its left column, and a rung by the sum of the `y` at its two ends.
-fn triangle_above(strip: Int, rung: Int) -> Triangle {
+pub fn triangle_above(strip: Int, rung: Int) -> Triangle {
   y = rung.floor_div(2)
   if rung.floor_mod(2) == 0 {
     Triangle { base: Point { x: strip, y }, pointing: :right }

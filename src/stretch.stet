@@ -65,7 +65,7 @@ fn bands_of(piece: Piece) -> [(Lines, Int); 2] {
 //
 // Floats only choose which cubes to try. Each reaches one step from its center, and the ranges are
 // wide enough that an error of less than half a step can't lose one.
-pub fn each_stretch<E>(wall: Wall, side: Side, visit: fn(Piece, Stretch) fails E) {
+pub fn each_stretch(wall: Wall, side: Side, visit: fn(Piece, Stretch)) {
   (from, to) = (Place.of(wall.from, side), Place.of(wall.to, side))
   (left, right) = (min(from.column, to.column), max(from.column, to.column))
   for column in round_down(left) - 1..=round_down(right) + 2 {
@@ -85,10 +85,23 @@ pub fn each_stretch<E>(wall: Wall, side: Side, visit: fn(Piece, Stretch) fails E
   }
 }
 
-// Roughly where a corner is on the grid. `level` is how many sides it's above the origin.
-pub data Place { column: F64, level: F64 }
+// Passes on each strip whose middle the wall crosses, with the rung that's nearest to the crossing.
+// They're numbered as in outline.stet.
+//
+// Floats are enough, since it's only a close choice if the wall cuts the triangle between two
+// rungs.
+pub fn each_crossing(wall: Wall, side: Side, visit: fn(Int, Int)) {
+  (from, to) = (Place.of(wall.from, side), Place.of(wall.to, side))
+  (first, last) = (round_down(from.column + 0.5), round_down(to.column + 0.5))
+  for strip in min(first, last)..max(first, last) {
+    visit(strip, round_down(2.0 * from.level_toward(to, F64(strip) + 0.5)) - strip)
+  }
+}
 
-pub fn Place.of(corner: Corner, side: Side) -> Place {
+// Roughly where a corner is on the grid. `level` is how many sides it's above the origin.
+data Place { column: F64, level: F64 }
+
+fn Place.of(corner: Corner, side: Side) -> Place {
   Place {
     column: F64(2 * corner.x) / (F64(side) * F64(3).sqrt()),
     level: F64(corner.y) / F64(side),

@@ -1,3 +1,4 @@
+import ./survey { Survey }
 import ./surveyor { plain_pattern, random_room, saw_line }
 
 fn cut_by(wall: Wall, side: Side) -> List<Piece> {
@@ -26,7 +27,7 @@ test "a wall cuts a piece however little it takes" {
 }
 
 test "a wall cuts the pieces that trying every one finds, once each" (seed: Int) {
-  (side, walls) = random_room(seed)
+  Survey { side, walls } = random_room(seed)
   for wall in walls.all {
     expected = plain_pattern().filter(piece => saw_line(wall, piece, side) is not none)
     found = cut_by(wall, side)

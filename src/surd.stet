@@ -25,7 +25,7 @@ pub fn Surd.times(self, other: Surd) -> Surd {
 
 // The term with the larger square decides.
 pub fn Surd.sign(self) -> Int {
-  Int((i128(@whole) * @whole.abs() + i128(3 * @roots) * @roots.abs()).sign())
+  Int((i128(@whole) * @whole.abs() + 3 * i128(@roots) * @roots.abs()).sign())
 }
 
 // `under` has to be positive.

@@ -2,6 +2,7 @@
 // small rooms, where anything within `hair` of a tie is one.
 import random
 import ./grid { Piece, Point }
+import ./survey { Survey }
 import ./walls { Corner, Wall, Walls }
 
 const hair = 1e-9
@@ -61,9 +62,67 @@ pub fn plain_pattern() -> List<Piece> {
   pieces
 }
 
-// A side, and walls within five sides of zero. Their corners are often at round numbers, so that
+// Whether the mark is on a wall, or the walls wind around it.
+pub fn has_mark(walls: Walls, mark: Mark) -> Bool {
+  var angle = 0.0
+  for wall in walls.all {
+    (ax, ay) = (F64(wall.from.x) - mark.x, F64(wall.from.y) - mark.y)
+    (bx, by) = (F64(wall.to.x) - mark.x, F64(wall.to.y) - mark.y)
+    (cross, dot) = (ax * by - ay * bx, ax * bx + ay * by)
+    if cross.abs() < hair and dot < hair { return true }
+    angle += cross.atan2(dot)
+  }
+
+  angle.abs() > 1.0
+}
+
+// The cut pieces, and the whole ones.
+pub fn pieces_of(survey: Survey) -> (List<Piece>, List<Piece>) {
+  Survey { side, walls } = survey
+  var cut = List<Piece>(), whole = List<Piece>()
+  for piece in plain_pattern() {
+    middle = mark_of(piece.corners().near, side).toward(mark_of(piece.corners().far, side), 0.5)
+    if walls.all.any(wall => saw_line(wall, piece, side) is not none) {
+      cut.push(piece)
+    } else if has_mark(walls, middle) {
+      whole.push(piece)
+    }
+  }
+
+  (cut, whole)
+}
+
+// The square millimetres that are left of the room when it's trimmed to each side of the piece.
+pub fn kept_area(survey: Survey, piece: Piece) -> F64 {
+  var shape = survey.walls.all.map(wall => mark_at(wall.from))
+  for (a, b) in sides_of(piece, survey.side) {
+    var trimmed = List<Mark>()
+    for index, from in shape {
+      to = shape[(index + 1) % shape.size]
+      (first, second) = (from.left_of(a, b), to.left_of(a, b))
+      if first > 0.0 { trimmed.push(from) }
+      if (first > 0.0) != (second > 0.0) { trimmed.push(from.toward(to, first / (first - second))) }
+    }
+
+    shape = trimmed
+  }
+
+  var area = 0.0
+  for index, from in shape {
+    to = shape[(index + 1) % shape.size]
+    area += (from.x * to.y - from.y * to.x) / 2.0
+  }
+
+  area
+}
+
+pub fn measured(side: Int, corners: [(Int, Int)]) -> Survey {
+  Survey { side, walls: Walls.join(corners.map(((x, y)) => Corner { x, y })) }
+}
+
+// A room within five sides of zero. Its corners are often at round numbers, so that
 // they run along grid lines and through grid points, and some rooms are smaller than a piece.
-pub fn random_room(seed: Int) -> (Int, Walls) {
+pub fn random_room(seed: Int) -> Survey {
   var rng = random.new(seed)
   side = [10, 11, 75, 100][rng.below(4)]
   (unit, span) = [(1, 5), (1, 5 * side), (side / 2, 10), (side, 2), (side, 5)][rng.below(5)]
@@ -73,6 +132,7 @@ pub fn random_room(seed: Int) -> (Int, Walls) {
       Corner { x: unit * rng.between(-span, span), y: unit * rng.between(-span, span) }
     })
 
-    return (side, Walls.join(corners) catch _ { continue })
+    walls = Walls.join(corners) catch _ { continue }
+    return Survey { side, walls }
   }
 }
