@@ -23,7 +23,7 @@ pub fn describe(shortage: Shortage) -> Text {
 }
 
 pub fn draw(site: Site, shortage: Shortage) -> Text {
-  page = Page.around(site.outline)
+  page = Page.around(site.border.rim())
   fixed = site.fixed.map(piece => page.path_around(piece.corners().ring())).join("")
   unmarked = site.open.difference(shortage.stranded).difference(shortage.partners)
   layers: List<Html> = [
@@ -31,8 +31,8 @@ pub fn draw(site: Site, shortage: Shortage) -> Text {
     triangles(page, "partners", shortage.partners, partner_color),
     triangles(page, "stranded", shortage.stranded, stranded_color),
     "<path id=\"fixed\" d=\"{fixed}\" fill=\"{fixed_color}\" stroke=\"#33241a\"/>\n",
-    "<path d=\"{page.path_around(site.outline.points)}\" fill=\"none\" stroke=\"#33241a\" stroke-width=\"3\"/>\n",
-    guide.rulers(page, site.outline),
+    "<path d=\"{page.path_along(site.border)}\" fill=\"none\" stroke=\"#33241a\" stroke-width=\"3\"/>\n",
+    guide.rulers(page, site.border.rim()),
   ]
 
   pointing = shortage.stranded.key_at(0).pointing

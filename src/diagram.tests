@@ -16,7 +16,7 @@ test "the stranded triangles and their partners are marked" {
   svg = draw(site, shortage)
   expect svg.contains(">need a partner: 2<") and svg.contains(">partners available: 1<")
 
-  page = Page.around(site.outline)
+  page = Page.around(site.border.rim())
   expect marked(svg, "partners")
     == page.path_around([Point.at(1, 0), Point.at(1, 1), Point.at(0, 1)])
   expect marked(svg, "stranded").count("Z") == 2 and marked(svg, "unmarked").count("Z") == 1
@@ -48,11 +48,12 @@ test "the picture and the words show a shortage that anyone can check" (
   size: u8,
   fixed: u8,
 ) {
-  var site = Site.new(samples.patch(seed, size % 60, by_pairs: false).0)
+  edge = samples.patch(seed, size % 60, by_pairs: false).0
+  var site = Site.new(edge)
   samples.fix_at_random(edit site, seed, fixed % 4)
   :impossible(shortage) = pair(site) else return
 
-  picture = view(draw(site, shortage), site.outline)
+  picture = view(draw(site, shortage), edge)
   red = seen_in(picture, "stranded", site)
   blue = seen_in(picture, "partners", site)
   all = red + blue + seen_in(picture, "unmarked", site)

@@ -19,7 +19,7 @@ pub data Wish { point: Point, cubes: F64 }
 // A point with no wish is left as low as it can go.
 pub fn fit(site: Site, from: Relief, kept: [Point], wishes: [Wish]) -> Relief {
   slack = Slack.of(site, from)
-  anchors = (site.outline.points + kept).map(point => Lift { index: from.index(point), cubes: 0 })
+  anchors = (site.border.rim() + kept).map(point => Lift { index: from.index(point), cubes: 0 })
   most = slack.highest_under(anchors)
   least = slack.lowest_over(anchors)
 
@@ -65,7 +65,7 @@ fn Slack.of(site: Site, relief: Relief) -> Slack {
 
 // Passes on two points, and the most that a floor may climb from the first to the second.
 fn each_limit(site: Site, limit: fn(Point, Point, Int)) {
-  // An edge that's left out here is on the outline, where nothing moves.
+  // An edge that's left out here is on the rim, where nothing moves.
   for triangle in site.triangles {
     if triangle.pointing == :left { continue }
     [base, top, tip] = triangle.corners()
@@ -89,7 +89,7 @@ fn Slack.lowest_over(self, lifts: [Lift]) -> List<Int> {
 
 // For each point, the least sum of a start's cubes and the cost of a path from there.
 fn spread(links: graph.Network, costs: [u32], starts: [Lift]) -> List<Int> {
-  base = starts.map(start => start.cubes).min() else panic("the outline is always a start")
+  base = starts.map(start => start.cubes).min() else panic("the rim is always a start")
   var search = graph.Search.new(links.graph.node_count)
 
   // allow(slow-guard): it's one more pass over the starts, once for each search.
@@ -97,6 +97,6 @@ fn spread(links: graph.Network, costs: [u32], starts: [Lift]) -> List<Int> {
   while search.next() is not none { search.relax_out_edges(links, costs, _ => 0) }
 
   List.filled_by(links.graph.node_count, index => {
-    base + (search.paths.cost(index) else panic("every point is linked to the outline"))
+    base + (search.paths.cost(index) else panic("every point is linked to the rim"))
   })
 }

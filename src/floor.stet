@@ -2,7 +2,7 @@
 import ./grid { Piece, Point, Triangle, Wood, covers, cube_around }
 import ./site { Site, layers }
 
-// `loose` holds every piece that isn't fixed.
+// `loose` holds every piece that isn't cut or fixed.
 pub type Floor { pub readonly site: Site, pub readonly loose: Set<Piece> }
   claim every triangle: Triangle {
     layers(@loose.keys(), triangle) == Int(@site.open.has(triangle))
@@ -33,16 +33,19 @@ pub fn Floor.pieces(self) -> List<Piece> {
     layers(result, triangle) == Int(@site.triangles.has(triangle))
   }
 
-  // The fixed pieces are where they were put.
+  // The cut and fixed pieces are where they were put.
+  claim every piece in @site.cut { result.has(piece) }
   claim every piece in @site.fixed { result.has(piece) }
 
-  @site.fixed + @loose.keys()
+  @site.cut + @site.fixed + @loose.keys()
 }
 
 pub fn Floor.count(self, wood: Wood) -> Int {
   claim result == @pieces().count(piece => piece.wood == wood)
 
-  @site.fixed.count(piece => piece.wood == wood) + @loose.count(piece => piece.wood == wood)
+  @site.cut.count(piece => piece.wood == wood)
+    + @site.fixed.count(piece => piece.wood == wood)
+    + @loose.count(piece => piece.wood == wood)
 }
 
 // The six triangles around a point can be filled in two ways, which look like a cube and like the

@@ -2,22 +2,21 @@
 import markup
 import ./grid { Piece, Point }
 import ./landscape { Hint }
-import ./outline { Outline }
 import ./page { Page, extent }
 import ./site { Site }
 
 const ink = "#0b4fd0"
 
 pub fn overlays(site: Site, hints: [Hint]) -> List<Html> {
-  page = Page.around(site.outline)
-  [rulers(page, site.outline), marks(page, site.fixed, hints)]
+  page = Page.around(site.border.rim())
+  [rulers(page, site.border.rim()), marks(page, site.fixed, hints)]
 }
 
 // Numbered lines along some of the even columns, and across some of the rows. They cross at grid
 // points.
-pub fn rulers(page: Page, outline: Outline) -> Html {
-  (left, right) = extent(outline.points.map(point => point.x))
-  (bottom, top) = extent(outline.points.map(point => point.row()))
+pub fn rulers(page: Page, rim: [Point]) -> Html {
+  (left, right) = extent(rim.map(point => point.x))
+  (bottom, top) = extent(rim.map(point => point.row()))
   spacing = ruler_spacing(max(right - left, top - bottom))
   (first_column, last_column) = (left - left.floor_mod(2), right + right.floor_mod(2))
   size = page.text_size()

@@ -1,3 +1,4 @@
+import ./outline { Outline }
 import ./parquet
 import ./samples { any_floor, hexagon, moved }
 import ./viewer { view }
@@ -11,17 +12,17 @@ fn numbers(html: Html, anchor: Str = "") -> List<Int> {
 
 test "rulers number the even columns and then the rows" {
   edge = hexagon(3)
-  expect numbers(rulers(Page.around(edge), edge)) == [0, 2, 4, 6, -2, 0, 2, 4]
+  expect numbers(rulers(Page.around(edge.points), edge.points)) == [0, 2, 4, 6, -2, 0, 2, 4]
 }
 
 test "a big floor has fewer rulers" {
   edge = Outline.room(25, 8)
-  expect numbers(rulers(Page.around(edge), edge)) == [0, 10, 20, 30, 40, 50, 0, 10]
+  expect numbers(rulers(Page.around(edge.points), edge.points)) == [0, 10, 20, 30, 40, 50, 0, 10]
 }
 
 test "a hallway that lies between two round numbers still has a row numbered" {
   edge = moved(Outline.room(25, 2), 0, 4)
-  expect numbers(rulers(Page.around(edge), edge)) == [0, 10, 20, 30, 40, 50, 4]
+  expect numbers(rulers(Page.around(edge.points), edge.points)) == [0, 10, 20, 30, 40, 50, 4]
 }
 
 test "each ruler runs along the column or row that it's numbered with" {
@@ -54,14 +55,14 @@ test "a floor of any proportions has a numbered column and row that cross it" (
   row: i16,
 ) {
   edge = moved(Outline.room(1 + Int(across) % 60, 1 + Int(rows) % 60), column, row)
-  drawn = rulers(Page.around(edge), edge)
+  drawn = rulers(Page.around(edge.points), edge.points)
   (below, beside) = (numbers(drawn, anchor: "middle"), numbers(drawn, anchor: "end"))
   expect edge.points.any(point => below.has(point.x))
   expect edge.points.any(point => beside.has(point.row()))
 }
 
 test "a hint and a fixed piece are marked where they are" {
-  page = Page.around(hexagon(3))
+  page = Page.around(hexagon(3).points)
   point = Point.at(3, 1)
   piece = Piece { wood: :cherry, foot: point }
   html = marks(page, [piece], [Hint { point, cubes: -2 }])

@@ -93,7 +93,7 @@ pub fn cubes_on(floor: Floor) -> Map<Point, Int> {
 
   // A cube's three axes are drawn north, southeast and southwest, and a step along any of them
   // comes a third of a cube nearer.
-  edge = floor.site.outline.points
+  edge = floor.site.border.rim()
   var thirds = Map.of_pairs([(edge[0], 0)]), reached: List<Point> = [edge[0]]
   while reached.pop() is some(here) {
     for direction in Direction.all {

@@ -1,7 +1,8 @@
 // Where things go on an SVG page, which has the floor above and a legend below.
 import markup
 import ./grid { Point }
-import ./outline { Outline }
+import ./site { Border }
+import ./stretch { Place }
 
 // With sides of 30 units, the columns are 25.98 apart, so whole numbers are accurate enough.
 const column_width = 26
@@ -24,10 +25,10 @@ pub type Page { origin: Spot, width: Int, legend_top: Int }
 // Whether a spot is on the page, and above the legend.
 spec fn Page.shows(self, spot: Spot) -> Bool { 0 < spot.x < @width and 0 < spot.y < @legend_top }
 
-pub fn Page.around(outline: Outline) -> Page {
-  claim every point in outline.points { result.shows(result.spot(point)) }
+pub fn Page.around(rim: [Point]) -> Page {
+  claim every point in rim { result.shows(result.spot(point)) }
 
-  spots = outline.points.map(spot_of)
+  spots = rim.map(spot_of)
   (left, right) = extent(spots.map(spot => spot.x))
   (top, bottom) = extent(spots.map(spot => spot.y))
   margin = 65 + max(right - left, bottom - top) / 25
@@ -55,6 +56,23 @@ pub fn Page.spot(self, point: Point) -> Spot {
 // Path data for a closed shape.
 pub fn Page.path_around(self, corners: [Point]) -> Text {
   polygon(corners.map(corner => @spot(corner)))
+}
+
+// Path data for a floor's edge. Walls fall between whole units, which can be 33 mm apart.
+pub fn Page.path_along(self, border: Border) -> Text {
+  match border {
+    :outline(outline) => @path_around(outline.points)
+    :walls(survey, _) => {
+      corners = survey.walls.all.map(wall => {
+        place = Place.of(wall.from, survey.side)
+        x = F64(@origin.x) + F64(column_width) * place.column
+        y = F64(@origin.y) - F64(2 * half_step) * place.level
+        "{x.to_fixed(3)} {y.to_fixed(3)}"
+      })
+
+      "M{corners.join("L")}Z"
+    }
+  }
 }
 
 pub fn polygon(corners: [Spot]) -> Text {

@@ -15,7 +15,7 @@ table color(wood: Wood) -> [Int; 3] {
 }
 
 pub fn draw(floor: Floor, overlays: [Html] = []) -> Text {
-  page = Page.around(floor.site.outline)
+  page = Page.around(floor.site.border.rim())
   legend = Wood.all.map(wood => Entry {
     swatch: use_board(wood, 0, Spot { x: 0, y: 0 }),
     corners: ring_of(wood),
@@ -23,7 +23,7 @@ pub fn draw(floor: Floor, overlays: [Html] = []) -> Text {
   })
 
   edge: Html = """
-    <path d="{page.path_around(floor.site.outline.points)}" fill="#33241a" stroke="#33241a" stroke-width="7"/>
+    <path d="{page.path_along(floor.site.border)}" fill="#33241a" stroke="#33241a" stroke-width="7"/>
 
     """
   layers: List<Html> = [boards(), edge, laid(page, floor.pieces())]

@@ -13,7 +13,7 @@ test "the picture shows each piece once, and the legend counts them" (seed: Int,
   drawn = svg.lines().filter(line => line.starts_with("<use "))
   expect drawn.size * 2 == site.triangles.size
   for piece in floor.pieces() {
-    spot = Page.around(site.outline).spot(piece.foot)
+    spot = Page.around(site.border.rim()).spot(piece.foot)
     place = "x=\"{spot.x}\" y=\"{spot.y}\""
     expect drawn.count(line => line.contains("#{piece.wood}") and line.contains(place)) == 1
   }
@@ -29,8 +29,9 @@ test "the whole floor is seen on the page, wherever its outline is" (
   x: i16,
   y: i16,
 ) {
-  floor = random_floor(moved(fillable(kind, seed), x, y), seed)
-  picture = view(draw(floor), floor.site.outline)
+  edge = moved(fillable(kind, seed), x, y)
+  floor = random_floor(edge, seed)
+  picture = view(draw(floor), edge)
   seen = picture.pieces()
   expect seen.size == floor.pieces().size and Set.of(seen) == Set.of(floor.pieces())
 

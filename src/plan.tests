@@ -7,16 +7,16 @@ fn complaint(text: Str) -> Text {
 
 test "a plan has an outline and fixed pieces, in either order" {
   site = parse("\u{feff}# A hall\r\nfix maple 1,1  # a plaque\n\n  room 2\t3").site
-  expect site.outline == Outline.room(2, 3)
+  expect site.border == :outline(Outline.room(2, 3))
   expect site.fixed == [Piece { wood: :maple, foot: Point.at(1, 1) }]
 }
 
 test "a walk repeats its directions" {
   sides = ["se", "ne", "n", "nw", "sw", "s"].map(side => "walk 4 {side}\n").join("")
-  expect parse("start 0,0\n{sides}").site.outline == hexagon(4)
+  expect parse("start 0,0\n{sides}").site.border == :outline(hexagon(4))
 
   teeth = "start 0,1\nwalk 3 se ne\nwalk 1 n\nwalk 3 nw sw\nwalk 1 s"
-  expect parse(teeth).site.outline == Outline.room(3, 1)
+  expect parse(teeth).site.border == :outline(Outline.room(3, 1))
 }
 
 test "hints may be inside the outline or on it" {

@@ -17,9 +17,12 @@ pub data Relief { points: Set<Point>, heights: List<Int> } where heights.size ==
 
 pub fn Relief.of(floor: Floor) -> Relief {
   tops = Set.of(floor.pieces().filter(piece => piece.wood == :maple).map(piece => piece.foot))
-  var heights = along(floor.site.outline)
+  var heights = match floor.site.border {
+    :outline(outline) => along(outline)
+    :walls(_, rim) => Map.of(rim, point => (point, point.plain_height()))
+  }
 
-  // Each column is measured upward from the outline, which is the order that its triangles come in.
+  // Each column is measured upward from the rim, which is the order that its triangles come in.
   for triangle in floor.site.triangles {
     if triangle.pointing == :left { continue }
     climb = if tops.has(triangle.base) { -2 } else { 1 }

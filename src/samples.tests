@@ -5,6 +5,7 @@ import ./grid { Direction, Point, Triangle, Wood }
 import ./outline { Outline, Walk }
 import ./pairing { pair }
 import ./site { Site }
+import ./survey { Survey }
 
 pub fn polygon(sides: [(Size, Direction)]) -> Outline {
   walks = sides.map(((times, direction)) => Walk { times, steps: [direction] })
@@ -91,9 +92,13 @@ pub fn any_floor(site: Site) -> Floor {
   floor
 }
 
-// One of the outline's floors, stirred by random flips.
-pub fn random_floor(edge: Outline, seed: Int) -> Floor {
-  var floor = any_floor(Site.new(edge)), rng = random.new(seed)
+pub fn walled(survey: Survey) -> Site { Site.within(survey, survey.layout()) }
+
+pub fn random_floor(edge: Outline, seed: Int) -> Floor { stirred(Site.new(edge), seed) }
+
+// One of the site's floors, after some random flips.
+pub fn stirred(site: Site, seed: Int) -> Floor {
+  var floor = any_floor(site), rng = random.new(seed)
   for _ in 0..rng.below(20 * floor.site.triangles.size) {
     center = floor.site.triangles.key_at(rng.below(floor.site.triangles.size)).base
     _ = floor.flip(center, :add_cube) or floor.flip(center, :remove_cube)

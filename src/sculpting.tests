@@ -2,7 +2,8 @@ import random
 import ./grid { Piece }
 import ./model { all_floors, cubes_on, moves_with }
 import ./outline { Outline }
-import ./samples { Kind, any_floor, fillable, hexagon, patch, random_floor }
+import ./samples { Kind, any_floor, fillable, hexagon, patch, random_floor, stirred, walled }
+import ./surveyor { cubes_above_plain, measured, pieces_of, random_room }
 
 fn room(across: Size, rows: Size) -> Floor { any_floor(Site.new(Outline.room(across, rows))) }
 
@@ -21,9 +22,10 @@ test "with no hints, a room is the familiar pattern of whole cubes" {
 }
 
 test "hints and fixed pieces that are taken from a real floor are all met" (kind: Kind, seed: Int) {
-  witness = random_floor(fillable(kind, seed), seed)
+  edge = fillable(kind, seed)
+  witness = random_floor(edge, seed)
   heights = Relief.of(witness)
-  var rng = random.new(seed), site = Site.new(witness.site.outline)
+  var rng = random.new(seed), site = Site.new(edge)
   for piece in rng.sample(witness.pieces(), rng.below(4)) { site.fix(piece) }
   hints = rng.sample(heights.points.keys(), rng.below(12)).map(point => {
     Hint { point, cubes: heights.cubes(point), reach: rng.between(1, 20) }
@@ -46,8 +48,9 @@ fn small_outline(kind: Kind, seed: Int) -> Outline {
 
 test "no floor comes nearer to the hints than the finished one" (kind: Kind, seed: Int) {
   set_time_limit(120s)
-  witness = random_floor(small_outline(kind, seed), seed)
-  var rng = random.new(seed), site = Site.new(witness.site.outline)
+  edge = small_outline(kind, seed)
+  witness = random_floor(edge, seed)
+  var rng = random.new(seed), site = Site.new(edge)
   for piece in rng.sample(witness.pieces(), rng.below(3)) { site.fix(piece) }
   floors = all_floors(site)
   rivals = floors.map(cubes_on)
@@ -91,7 +94,7 @@ test "a hint is only missed for the sake of the outline or another hint" (seed: 
   for missed in hints.filter(hint => reached[hint.point] != hint.cubes) {
     way = (missed.cubes - reached[missed.point]).sign()
     moving = moves_with(floor, missed.point, is_rising: way > 0)
-    expect site.outline.points.any(point => moving.has(point))
+    expect site.border.rim().any(point => moving.has(point))
       or hints.any(
         hint => moving.has(hint.point) and (hint.cubes - reached[hint.point]).sign() != way
       )
@@ -221,4 +224,35 @@ test "each flip moves one cube, and the flips can be stopped early" {
   expect sculpture.flips.total() == min(limit, all.total())
   expect relief.points.keys().sum(point => max(relief.cubes(point), 0)) == sculpture.flips.added
   expect relief.points.keys().sum(point => max(-relief.cubes(point), 0)) == sculpture.flips.removed
+}
+
+test "with no hints, a measured room is the plain pattern at height 0" (seed: Int) {
+  survey = random_room(seed)
+  (cut, whole) = pieces_of(survey)
+  sculpture = sculpt(stirred(walled(survey), seed), [])
+  expect sculpture.flips == Flips {} and Set.of(sculpture.floor.pieces()) == Set.of(cut + whole)
+
+  relief = Relief.of(sculpture.floor)
+  expect relief.points.all(point => relief.cubes(point) == 0)
+}
+
+test "hints and fixed pieces from a real floor of a measured room are all met" (seed: Int) {
+  var site = walled(random_room(seed)), rng = random.new(seed)
+  witness = stirred(site, seed)
+  possible = cubes_above_plain(witness.pieces())
+  for piece in rng.sample(witness.loose.keys(), rng.below(4)) { site.fix(piece) }
+  hints = rng.sample(possible.keys(), 30).map(point => Hint { point, cubes: possible[point] })
+
+  floor = sculpt(any_floor(site), hints).floor
+  (reached, relief) = (cubes_above_plain(floor.pieces()), Relief.of(floor))
+  expect hints.all(hint => reached[hint.point] == hint.cubes)
+  expect Map.of(relief.points.keys(), point => (point, relief.cubes(point))) == reached
+}
+
+test "wings that are only joined by cut pieces each get their own hollow" {
+  lower = [(-500, -300), (-90, -300), (-90, 20), (90, 20), (90, -300), (500, -300)]
+  upper = [(500, 300), (90, 300), (90, 21), (-90, 21), (-90, 300), (-500, 300)]
+  hints = [-3, 3].map(column => Hint { point: Point.at(column, 1), cubes: -1 })
+  floor = sculpt(any_floor(walled(measured(100, lower[..] + upper))), hints).floor
+  expect hints.all(hint => cubes_above_plain(floor.pieces())[hint.point] == -1)
 }

@@ -1,5 +1,6 @@
 import ./grid { Direction, Point }
-import ./samples { patch }
+import ./samples { patch, walled }
+import ./surveyor { measured }
 
 test "a piece is only fixed on open triangles inside the outline" {
   var site = Site.new(Outline.room(1, 1))
@@ -21,4 +22,14 @@ test "a site has its triangles' corners, and no points beyond them" (seed: Int, 
       expect site.has_point(point) == corners.has(point)
     }
   }
+}
+
+test "within walls, a piece is only fixed where there are whole ones" {
+  var site = walled(measured(100, [(0, 0), (400, 0), (400, 300), (0, 300)]))
+  expect site.fix(Piece { wood: :maple, foot: Point.at(0, 0) }) fails Misfit.on_cut_piece
+  expect site.fix(Piece { wood: :walnut, foot: Point.at(0, 0) }) fails Misfit.on_cut_piece
+  expect site.fix(Piece { wood: :maple, foot: Point.at(0, 1) }) fails Misfit.outside
+  expect site.fix(Piece { wood: :cherry, foot: Point.at(0, 1) }) fails Misfit.outside
+  expect site.fix(Piece { wood: :walnut, foot: Point.at(0, 1) }) succeeds
+  expect site.fix(Piece { wood: :walnut, foot: Point.at(0, 1) }) fails Misfit.overlap
 }

@@ -99,9 +99,9 @@ pub fn each_crossing(wall: Wall, side: Side, visit: fn(Int, Int)) {
 }
 
 // Roughly where a corner is on the grid. `level` is how many sides it's above the origin.
-data Place { column: F64, level: F64 }
+pub data Place { column: F64, level: F64 }
 
-fn Place.of(corner: Corner, side: Side) -> Place {
+pub fn Place.of(corner: Corner, side: Side) -> Place {
   Place {
     column: F64(2 * corner.x) / (F64(side) * F64(3).sqrt()),
     level: F64(corner.y) / F64(side),

@@ -53,6 +53,19 @@ fn Survey.crossings(self) -> List<(Int, Int)> {
   crossings.into_list().sorted()
 }
 
+// The points where a wall runs along a grid line, so that a whole piece can lie against it. Only
+// column 0 can have them, since no other grid line passes through two whole millimetre points.
+pub fn Survey.points_along_walls(self) -> List<Point> {
+  var points = List<Point>()
+  for wall in @walls.all {
+    if wall.from.x != 0 or wall.to.x != 0 { continue }
+    (low, high) = (min(wall.from.y, wall.to.y), max(wall.from.y, wall.to.y))
+    for row in low.ceil_div(@side)..=high.floor_div(@side) { points.push(Point.at(0, row)) }
+  }
+
+  points
+}
+
 // Whether a point is inside the walls or on one.
 pub fn Survey.has_point(self, point: Point) -> Bool {
   // These are in half millimetres.

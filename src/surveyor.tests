@@ -50,7 +50,7 @@ pub fn saw_line(wall: Wall, piece: Piece, side: Int) -> (Mark, Mark)? {
 // Rows of whole cubes, every second one set half a cube over. They cover any `random_room`.
 pub fn plain_pattern() -> List<Piece> {
   var pieces = List<Piece>()
-  for row in -4..=4 {
+  for row in -5..=5 {
     for place in -4..=4 {
       center = Point.at(2 * place + row.floor_mod(2), (3 * row).floor_div(2))
       pieces.push(Piece { wood: :maple, foot: center })
@@ -114,6 +114,33 @@ pub fn kept_area(survey: Survey, piece: Piece) -> F64 {
   }
 
   area
+}
+
+// How many cubes stand on the plain pattern at each corner of a floor's pieces. The pattern is
+// carried on around the floor, and both are measured from a point far outside.
+pub fn cubes_above_plain(pieces: [Piece]) -> Map<Point, Int> {
+  covered = Set.of(pieces.map(piece => piece.half(:left)))
+  plain = thirds_on(plain_pattern())
+  shaped = thirds_on(plain_pattern().filter(piece => not covered.has(piece.half(:left))) + pieces)
+  corners = Set.of(pieces.flat_map(piece => piece.corners().ring()))
+  Map.of(corners.keys(), point => (point, (shaped[point] - plain[point]) / 3))
+}
+
+// Each piece is a cube's face, whose corners are 2, 1, 0 and 1 thirds of a cube from its back.
+fn thirds_on(take pieces: List<Piece>) -> Map<Point, Int> {
+  rises = [2, 1, 0, 1]
+  var thirds = Map.of_pairs([(pieces[0].foot, 0)])
+  while not pieces.is_empty() {
+    pieces.retain(piece => {
+      ring = piece.corners().ring()
+      known = ring.find_where(corner => thirds.has(corner)) else return true
+      back = thirds[ring[known]] - rises[known]
+      for index, corner in ring { thirds[corner] = back + rises[index] }
+      false
+    })
+  }
+
+  thirds
 }
 
 pub fn measured(side: Int, corners: [(Int, Int)]) -> Survey {
