@@ -24,13 +24,14 @@ pub fn describe(shortage: Shortage) -> Text {
 
 pub fn draw(site: Site, shortage: Shortage) -> Text {
   page = Page.around(site.border.rim())
-  fixed = site.fixed.map(piece => page.path_around(piece.corners().ring())).join("")
+  settled = (site.cut + site.fixed).map(piece => page.path_around(piece.corners().ring())).join("")
+  fixed: Html = "<path id=\"fixed\" d=\"{settled}\" fill=\"{fixed_color}\" stroke=\"#33241a\"/>\n"
   unmarked = site.open.difference(shortage.stranded).difference(shortage.partners)
   layers: List<Html> = [
     triangles(page, "unmarked", unmarked, "#fffdf8"),
     triangles(page, "partners", shortage.partners, partner_color),
     triangles(page, "stranded", shortage.stranded, stranded_color),
-    "<path id=\"fixed\" d=\"{fixed}\" fill=\"{fixed_color}\" stroke=\"#33241a\"/>\n",
+    page.trim(fixed, site.border),
     "<path d=\"{page.path_along(site.border)}\" fill=\"none\" stroke=\"#33241a\" stroke-width=\"3\"/>\n",
     guide.rulers(page, site.border.rim()),
   ]

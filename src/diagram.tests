@@ -1,7 +1,9 @@
+import ./grid { Piece }
 import ./model { are_neighbors }
 import ./pairing { pair }
 import ./samples
-import ./viewer { Picture, view }
+import ./surveyor { measured, pieces_of }
+import ./viewer { Picture, view, view_room }
 
 fn marked(svg: Str, id: Str) -> Str {
   line = svg.lines().first_where(each => each.contains("id=\"{id}\"")) else panic("no such layer")
@@ -80,4 +82,16 @@ test "the picture and the words show a shortage that anyone can check" (
       "{red.size} triangles that point {red[0].pointing} have only {blue.size} free"
     )
   }
+}
+
+test "in a measured room, the cut pieces are shown as fixed, and trimmed to the walls" {
+  survey = measured(100, [(0, 0), (500, 0), (450, 500), (0, 500)])
+  var site = samples.walled(survey)
+  for row in [2, 3] { site.fix(Piece { wood: :maple, foot: Point.at(1, row) }) }
+  :impossible(shortage) = pair(site) else panic("a triangle is shut in against the wall")
+
+  picture = view_room(draw(site, shortage), survey, trimmed: "fixed")
+  expect seen_in(picture, "stranded", site) == shortage.stranded.keys()
+  expect Set.of(picture.shapes_in(picture.layer("fixed")))
+    == Set.of((pieces_of(survey).0 + site.fixed).map(piece => copy piece.corners().ring()[..]))
 }

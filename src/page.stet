@@ -18,6 +18,7 @@ pub fn spot_of(point: Point) -> Spot {
 // The legend is laid out in a box of this size, which is then scaled to the page's width.
 const legend_width = 720
 const legend_height = 48
+const legend_letter_width = 8
 
 // `origin` is where the point 0,0 is drawn, which may be off the page.
 pub type Page { origin: Spot, width: Int, legend_top: Int }
@@ -75,27 +76,41 @@ pub fn Page.path_along(self, border: Border) -> Text {
   }
 }
 
+// Hides whatever the layer has beyond the walls. Nothing sticks out of an outline.
+pub fn Page.trim(self, take layer: Html, border: Border) -> Html {
+  if border is :outline(_) { return layer }
+
+  """
+    <clipPath id="walls"><path d="{@path_along(border)}"/></clipPath>
+    <g clip-path="url(#walls)">
+    {layer}</g>
+
+    """
+}
+
 pub fn polygon(corners: [Spot]) -> Text {
   "M{corners.map(corner => "{corner.x} {corner.y}").join("L")}Z"
 }
 
-// An entry in the legend. Its swatch is a shape with these corners.
-pub data Entry { swatch: Html, corners: List<Spot>, label: Text }
+// An entry in the legend. Its swatch is a shape with these corners. A note follows the label, and
+// the legend's box is widened to make room for it.
+pub data Entry { swatch: Html, corners: List<Spot>, label: Text, note: Text = "" }
 
 pub fn Page.svg(self, title: Str, layers: [Html], legend: [Entry]) -> Text {
-  var entries = List<Html>()
+  var entries = List<Html>(), widening = 0
   for index, entry in legend {
-    x = (2 * index + 1) * legend_width / (2 * legend.size) - 40
+    x = (2 * index + 1) * legend_width / (2 * legend.size) - 40 + widening
+    widening += legend_letter_width * entry.note.size
     (_, right) = extent(entry.corners.map(corner => corner.x))
     (top, bottom) = extent(entry.corners.map(corner => corner.y))
     entries.push("""
       <g transform="translate({x} 18) scale(0.7) translate({-right} {-(top + bottom) / 2})">{entry.swatch}</g>
-      <text x="{x + 10}" y="23">{entry.label}</text>
+      <text x="{x + 10}" y="23">{entry.label}{entry.note}</text>
 
       """)
   }
 
-  scale = F64(@width) / F64(legend_width)
+  scale = F64(@width) / F64(legend_width + widening)
   height = @legend_top + (legend_height * @width).ceil_div(legend_width)
   document: Html = """
     <svg xmlns="http://www.w3.org/2000/svg" viewBox="0 0 {@width} {height}" font-family="Georgia, serif" stroke-linejoin="round">

@@ -20,13 +20,14 @@ pub fn draw(floor: Floor, overlays: [Html] = []) -> Text {
     swatch: use_board(wood, 0, Spot { x: 0, y: 0 }),
     corners: ring_of(wood),
     label: "{wood}: {floor.count(wood)}",
+    note: floor.breakdown(wood),
   })
 
   edge: Html = """
     <path d="{page.path_along(floor.site.border)}" fill="#33241a" stroke="#33241a" stroke-width="7"/>
 
     """
-  layers: List<Html> = [boards(), edge, laid(page, floor.pieces())]
+  layers: List<Html> = [boards(), edge, page.trim(laid(page, floor.pieces()), floor.site.border)]
   page.svg("Tumbling block floor", layers + overlays, legend)
 }
 

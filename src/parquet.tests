@@ -1,8 +1,11 @@
 import ./outline { Outline }
 import ./pairing { pair }
-import ./samples { Kind, any_floor, fillable, fix_at_random, moved, patch, random_floor }
+import ./samples {
+  Kind, any_floor, fillable, fix_at_random, moved, patch, random_floor, stirred, walled,
+}
 import ./site { Site }
-import ./viewer { view, wood_colored }
+import ./surveyor { pieces_of, random_room }
+import ./viewer { view, view_room, wood_colored }
 
 test "the picture shows each piece once, and the legend counts them" (seed: Int, size: u8) {
   var site = Site.new(patch(seed, size % 50, by_pairs: true).0)
@@ -55,5 +58,20 @@ test "every board has the shape of its wood's rhombus" {
 
   for board in 0..board_count {
     expect boards().text().contains("<g id=\"{wood}-{board}\"><path d=\"{shape}\"")
+  }
+}
+
+test "a measured room is trimmed to its walls, and its legend counts the cut pieces" (seed: Int) {
+  survey = random_room(seed)
+  floor = stirred(walled(survey), seed)
+  picture = view_room(draw(floor), survey)
+  expect picture.pieces() == floor.pieces()
+
+  (cut, whole) = pieces_of(survey)
+  for index, wood in Wood.all {
+    (sawn, unsawn) = (cut.count(each => each.wood == wood), whole.count(each => each.wood == wood))
+    label = picture.entries()[index].1
+    expect label == "{wood}: {unsawn + sawn} ({unsawn} whole, {sawn} cut)"
+    expect picture.label_widths()[index] >= 8 * label.size
   }
 }

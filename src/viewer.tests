@@ -1,6 +1,7 @@
 // Reads a picture back as a person would see it, with no help from the code that drew it.
 import ./grid { Piece, Point, Wood }
 import ./outline { Outline }
+import ./survey { Survey }
 
 // `text` is what follows the opening tag, and `parent` is a place in the list of elements.
 pub data Element { name: Text, attributes: Map<Text, Text>, text: Text, parent: Int? }
@@ -44,14 +45,48 @@ fn Element.shapes(self) -> List<List<(Int, Int)>> {
   })
 }
 
-// The picture is placed on the grid by its outline, which starts at `start`.
-pub type Picture { elements: List<Element>, start: Point }
+// The picture is placed on the grid by its edge, which shows that `start` is drawn at
+// `start_place`.
+pub type Picture { elements: List<Element>, start: Point, start_place: (Int, Int) = (0, 0) }
 
 // Fails the test unless the picture has this outline, and room for its legend below.
 pub fn view(svg: Str, outline: Outline) -> Picture {
-  picture = Picture { elements: elements_of(svg), start: outline.points[0] }
+  var picture = Picture { elements: elements_of(svg), start: outline.points[0] }
+  picture.start_place = picture.edge().shapes()[0][0]
   expect picture.shapes_in(picture.edge()) == [outline.points]
+  expect_page(picture)
+  picture
+}
 
+// Fails the test unless the picture has these walls, and trims the layer `trimmed` to them.
+pub fn view_room(svg: Str, survey: Survey, trimmed: Str = "floor") -> Picture {
+  var picture = Picture { elements: elements_of(svg), start: Point.at(0, 0) }
+  edge = picture.edge().attributes["d"]
+  drawn = edge.split_in(ascii_set("ML Z")).filter_map(part => part.to_float())
+  expect edge.ends_with("Z") and drawn.size == 2 * survey.walls.all.size
+  for index, wall in survey.walls.all {
+    (x, y) = (drawn[2 * index], drawn[2 * index + 1])
+    expect 0.0 < x < F64(picture.size().0) and 0.0 < y < F64(picture.legend_place().0)
+
+    // Every corner has to put 0,0 in the same place.
+    origin_x = x - 26.0 * F64(wall.from.x) / (F64(survey.side) * F64(3).sqrt() / 2.0)
+    origin_y = y + 30.0 * F64(wall.from.y) / F64(survey.side)
+    if index == 0 { picture.start_place = (nearest(origin_x), nearest(origin_y)) }
+    expect (origin_x - F64(picture.start_place.0)).hypot(origin_y - F64(picture.start_place.1))
+      < 0.001
+  }
+
+  group = picture.elements[picture.layer(trimmed).parent else panic("a layer is on the page")]
+  expect group.attributes["clip-path"] == "url(#walls)"
+    and picture.layer("walls").name == "clipPath"
+  expect picture.inside("walls").map(path => path.attributes["d"]) == [edge]
+  expect_page(picture)
+  picture
+}
+
+fn nearest(value: F64) -> Int { value.round().to_int() else panic("not a number") }
+
+fn expect_page(picture: Picture) {
   // The background is painted first, or it would hide the rest.
   expect picture.children(0).find_last_where(child => child.name == "rect") == 1
 
@@ -61,8 +96,6 @@ pub fn view(svg: Str, outline: Outline) -> Picture {
     expect 0.0 < scale * F64(label.number("x")) < F64(width)
     expect 0.0 < scale * F64(label.number("y")) < F64(height - top)
   }
-
-  picture
 }
 
 fn Picture.children(self, parent: Int) -> List<Element> {
@@ -114,6 +147,14 @@ pub fn Picture.entries(self) -> List<(Text, Text)> {
   entries
 }
 
+// How wide each label may be, in the legend's units, before the next swatch or the page's edge.
+pub fn Picture.label_widths(self) -> List<Int> {
+  starts =
+    @children(@legend()).filter(child => child.name == "text").map(label => label.number("x"))
+  ends = starts[1..].map(start => start - 50) + [nearest(F64(@size().0) / @legend_place().1)]
+  List.filled_by(starts.size, index => ends[index] - starts[index])
+}
+
 // The corners of each swatch in the legend.
 pub fn Picture.swatches(self) -> List<List<(Int, Int)>> {
   @elements[@legend()..]
@@ -129,7 +170,7 @@ fn Picture.resolve(self, element: Element) -> Element {
 
 // The grid points at some places, which have to be on the page and above the legend.
 pub fn Picture.points_at(self, places: [(Int, Int)]) -> List<Point> {
-  (start_x, start_y) = @edge().shapes()[0][0]
+  (start_x, start_y) = @start_place
   (width, bottom) = (@size().0, @legend_place().0)
   var points = List<Point>()
   for (x, y) in places {
