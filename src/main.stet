@@ -63,9 +63,14 @@ fn write_picture(options: Options, svg: Str) {
 }
 
 fn summary(sculpture: Sculpture, hints: [Hint]) -> List<Text> {
-  // Each wood has a line with the number of its own pieces.
+  // Each wood has a line with the number of its own pieces, and within walls, how many are cut.
   claim every wood: Wood {
-    result[Int(wood)] == "{wood}: {sculpture.floor.pieces().count(piece => piece.wood == wood)}"
+    count = sculpture.floor.pieces().count(piece => piece.wood == wood)
+    cut = sculpture.floor.site.cut.count(piece => piece.wood == wood)
+    result[Int(wood)] == match sculpture.floor.site.border {
+      :outline(_) => "{wood}: {count}"
+      :walls(_, _) => "{wood}: {count} ({count - cut} whole, {cut} cut)"
+    }
   }
 
   // The counts and the flips are followed by all of this floor's misses.
@@ -74,7 +79,7 @@ fn summary(sculpture: Sculpture, hints: [Hint]) -> List<Text> {
   }
 
   Sculpture { floor, flips } = sculpture
-  var lines = Wood.all.map(wood => "{wood}: {floor.count(wood)}")
+  var lines = Wood.all.map(wood => "{wood}: {floor.count(wood)}{floor.breakdown(wood)}")
   lines.push("flips: {flips.total()} ({flips.added} added a cube, {flips.removed} removed one)")
   lines + misses(Relief.of(floor), hints)
 }

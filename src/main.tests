@@ -2,12 +2,14 @@
 import random
 import server/scenarios { CommandResult, check_all_or_nothing, read_file, run_command }
 import ./floor { Floor }
-import ./grid { Point }
+import ./grid { Piece, Point, Triangle }
 import ./model { cubes_on }
 import ./outline { Outline }
-import ./samples { Kind, fillable, moved, random_floor, steps_around }
+import ./samples { Kind, fillable, moved, random_floor, steps_around, stirred, walled }
 import ./site { Site }
-import ./viewer { view }
+import ./survey { Survey }
+import ./surveyor { cubes_above_plain, has_mark, mark_of, pieces_of, random_room }
+import ./viewer { view, view_room }
 
 const hall = "room 3 2\n"
 
@@ -122,12 +124,14 @@ test "the picture is a floor of the plan, and the summary is true of it" (
 
 const hills: [u8] = embed "../examples/hills.plan"
 const hexagon: [u8] = embed "../examples/hexagon.plan"
+const measured: [u8] = embed "../examples/measured.plan"
 const impossible: [u8] = embed "../examples/impossible.plan"
 
 test "the examples do what README.md says" with scenarios {
   with_tool(() => {
     expect outcome("-", hills.utf8_lossy()) == ["flips: 1871 (1557 added a cube, 314 removed one)"]
     expect outcome("-", hexagon.utf8_lossy()).size == 1
+    expect outcome("-", measured.utf8_lossy()).size == 1
     expect run_command("-", input: impossible.utf8_lossy()).exit_code == 1
   })
 }
@@ -237,4 +241,75 @@ test "a picture that can't be saved exits with 3" with scenarios {
 
 test "whatever fails, the picture is the old one or the new one" with scenarios {
   with_tool(() => check_all_or_nothing("hall -o old.svg"))
+}
+
+const parlor = "side 100\nwalls 0,0 4200,0 4200,3600 0,3600\n"
+
+test "a measured room's summary gives whole and cut pieces, and misses" with scenarios {
+  set_time_limit(120s)
+  (hint, line) = each(
+    ("hint 24,18 2", "walnut: 613 (552 whole, 61 cut)"),
+    ("hint 6,18 9", "missed the hint at 6,18: wanted 9, reached 2"),
+  )
+
+  with_tool(() => {
+    ran = run_command("- -o floor.svg", input: parlor + hint)
+    expect ran.exit_code == 0 and ran.stdout == "" and ran.stderr.lines().has(line)
+    expect ran.stderr.starts_with("maple: 600 (564 whole, 36 cut)\n")
+  })
+}
+
+test "a mistake in a measured room exits with 2" with scenarios {
+  with_tool(() => {
+    expect run_command("-", input: parlor + "fix walnut 0,3")
+      == refusal(2, "line 3: this piece crosses a wall or overlaps a cut piece")
+    expect run_command("-", input: "side 100\nwalls 0,0 4200,0 0,3600 4200,3600")
+      == refusal(2, "line 2: the walls from 0,0 to 4200,3600 and from 0,3600 to 4200,0 cross")
+    expect run_command("-", input: "side 10\nwalls 0,0 20000,0 20000,20000 0,20000")
+      == refusal(2, "the outline is too large: a floor can have at most 3000000 pieces")
+  })
+}
+
+fn plan_of(survey: Survey) -> Text {
+  "side {survey.side}\nwalls {survey.walls.all.map(wall => "{wall.from}").join(" ")}\n"
+}
+
+fn halves_of(pieces: [Piece]) -> Set<Triangle> {
+  Set.of(pieces.flat_map(piece => [piece.half(:left), piece.half(:right)]))
+}
+
+test "the picture fills a measured room once, and the summary is true of it" (
+  seed: Int,
+  flip_limit: u8,
+) with scenarios {
+  set_time_limit(120s)
+  survey = random_room(seed)
+  (cut, whole) = pieces_of(survey)
+  var rng = random.new(seed), plan = plan_of(survey)
+  fixed = rng.sample(stirred(walled(survey), seed).loose.keys(), rng.below(3))
+  hints = rng.sample(cubes_above_plain(cut + whole).keys(), 12)
+    .filter(point => has_mark(survey.walls, mark_of(point, survey.side)))
+    .map(point => (point, rng.between(-2, 1)))
+  for piece in fixed { plan.add("fix {piece.wood} {piece.foot}\n") }
+  for (point, cubes) in hints { plan.add("hint {point} {cubes}\n") }
+
+  with_tool(() => {
+    ran = run_command("- --guide --flips {flip_limit}", input: plan)
+    expect ran.exit_code == 0
+
+    picture = view_room(ran.stdout, survey)
+    seen = picture.pieces()
+    expect seen.size == cut.size + whole.size and halves_of(seen) == halves_of(cut + whole)
+    expect (cut + fixed).all(piece => seen.has(piece))
+    expect picture.shapes_in(picture.inside("marks")[0]).size == fixed.size
+
+    lines = ran.stderr.lines().map(line => "{line}")
+    expect lines[..3] == picture.entries().map(((_, label)) => label)
+
+    reached = cubes_above_plain(seen)
+    missed = hints.filter(((point, cubes)) => reached[point] != cubes)
+    expect lines[4..] == missed.map(((point, cubes)) => {
+      "missed the hint at {point}: wanted {cubes}, reached {reached[point]}"
+    })
+  })
 }

@@ -1,8 +1,11 @@
 // Reads the text in which a parquet maker describes a floor. README.md gives the format.
 import ./grid { Direction, Piece, Point, Wood }
 import ./landscape { Hint }
-import ./outline { Outline, Walk }
+import ./outline { Flaw, Outline, Walk }
 import ./site { Site }
+import ./stretch { Side, max_side, min_side }
+import ./survey { Survey }
+import ./walls { Corner, Walls, max_millimetres }
 
 pub data Plan { site: Site, hints: List<Hint> }
 
@@ -21,13 +24,23 @@ table Keyword | form: Str {
   walk        | "walk TIMES DIRECTION..."
   fix         | "fix WOOD COLUMN,ROW"
   hint        | "hint COLUMN,ROW CUBES [reach STEPS]"
+  side        | "side MILLIMETRES"
+  walls       | "walls X,Y X,Y X,Y..."
 }
 
-type Shape = room(across: Size, rows: Size) | walked(start: Point, walks: List<Walk>)
+type Shape =
+  | room(across: Size, rows: Size)
+  | walked(start: Point, walks: List<Walk>)
+  | measured(Walls)
 
 // What the lines have said so far. Each piece and hint is kept with its line number until there's
 // an outline to check it against, so that they can come in any order.
-type Draft { shape: Shape? = none, fixed: List<(Int, Piece)> = [], hints: List<(Int, Hint)> = [] }
+type Draft {
+  shape: Shape? = none,
+  side: Side? = none,
+  fixed: List<(Int, Piece)> = [],
+  hints: List<(Int, Hint)> = [],
+}
 
 // Something wrong on the line that's being read.
 type Slip { message: Text }
@@ -40,7 +53,7 @@ pub fn parse(text: Str) -> Plan {
     }
   }
 
-  var site = Site.new(draft.outline())
+  var site = draft.site() catch Flaw(flaw) { fail Mistake { line: none, message: "{flaw}" } }
   for (line, piece) in draft.fixed {
     site.fix(piece) catch misfit { fail Mistake { line, message: misfit.message } }
   }
@@ -70,6 +83,11 @@ fn Draft.add(edit self, line: Int, words: [Str]) {
     (:walk, [times, _, ..]) => {
       @extend(Walk { times: parse_count(times), steps: words[2..].map(parse_direction) })
     }
+    (:side, [length]) => {
+      if @side is not none { fail Slip { message: "the plan already has a `side`" } }
+      @side = parse_number(length, min_side, max_side)
+    }
+    (:walls, [_, _, _, ..]) => @begin(:measured(parse_walls(words[1..])))
     (:fix, [wood, foot]) => {
       @fixed.push((line, Piece { wood: parse_wood(wood), foot: parse_point(foot) }))
     }
@@ -93,26 +111,29 @@ fn Draft.extend(edit self, take walk: Walk) {
   }
 }
 
-fn Draft.outline(self) -> Outline {
-  shape = @shape
-    else fail Mistake { line: none, message: "there's no outline: give a `room` or a `start`" }
-
-  shape.outline() catch flaw { fail Mistake { line: none, message: "{flaw}" } }
-}
-
-fn Shape.outline(self) -> Outline {
-  match self {
-    :room(across, rows) => Outline.room(across, rows)
-    :walked(start, walks) => Outline.walk(start, walks)
+fn Draft.site(self) -> Site {
+  match (@shape, @side) {
+    (some(:room(across, rows)), none) => Site.new(Outline.room(across, rows))
+    (some(:walked(start, walks)), none) => Site.new(Outline.walk(start, walks))
+    (some(:measured(walls)), some(side)) => {
+      survey = Survey { side, walls }
+      Site.within(survey, survey.layout())
+    }
+    (some(:measured(_)), none) => fail Mistake { line: none, message: "`walls` needs a `side`" }
+    (_, some(_)) => fail Mistake { line: none, message: "`side` needs `walls`" }
+    (none, none) => fail Mistake {
+      line: none,
+      message: "there's no outline: give a `room` or a `start`, or `side` and `walls`",
+    }
   }
 }
 
 // This leaves room in an Int for all the arithmetic that's done on a plan's numbers.
 const largest_number = 1_000_000_000
 
-fn parse_number(word: Str, lowest: Int) -> Int {
-  if word.to_int() is some(number) and lowest <= number <= largest_number { return number }
-  fail unexpected(word, "a whole number from {lowest} to {largest_number}")
+fn parse_number(word: Str, lowest: Int, highest: Int = largest_number) -> Int {
+  if word.to_int() is some(number) and lowest <= number <= highest { return number }
+  fail unexpected(word, "a whole number from {lowest} to {highest}")
 }
 
 fn parse_count(word: Str) -> Size { parse_number(word, 1) }
@@ -120,6 +141,19 @@ fn parse_count(word: Str) -> Size { parse_number(word, 1) }
 fn parse_point(word: Str) -> Point {
   (column, some(row)) = word.cut(',') else fail unexpected(word, "a point such as 4,7")
   Point.at(parse_number(column, -largest_number), parse_number(row, -largest_number))
+}
+
+fn parse_walls(words: [Str]) -> Walls {
+  corners = words.map(parse_corner)
+  Walls.join(corners) catch tangle { fail Slip { message: "{tangle}" } }
+}
+
+fn parse_corner(word: Str) -> Corner {
+  (x, some(y)) = word.cut(',') else fail unexpected(word, "a corner such as 4200,3600")
+  Corner {
+    x: parse_number(x, -max_millimetres, max_millimetres),
+    y: parse_number(y, -max_millimetres, max_millimetres),
+  }
 }
 
 fn parse_hint(point: Str, cubes: Str, reach: Size?) -> Hint {

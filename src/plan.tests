@@ -1,4 +1,5 @@
 import ./samples { hexagon }
+import ./surveyor { measured }
 
 fn complaint(text: Str) -> Text {
   _ = parse(text) catch mistake { return "{mistake}" }
@@ -32,7 +33,7 @@ test "hints may be inside the outline or on it" {
 }
 
 test "each mistake is explained" {
-  expect complaint("") == "there's no outline: give a `room` or a `start`"
+  expect complaint("") == "there's no outline: give a `room` or a `start`, or `side` and `walls`"
   expect complaint("\nrom 1 1").starts_with("line 2: expected one of room, start, walk, fix")
   expect complaint("room 1") == "line 1: expected `room ACROSS ROWS`"
   expect complaint("room 0 1")
@@ -52,6 +53,48 @@ test "each mistake is explained" {
     == "line 2: this piece isn't wholly inside the outline"
   expect complaint("room 1 1\nfix maple 1,1\nfix maple 1,1")
     == "line 3: this piece overlaps another fixed piece"
+}
+
+const box = "walls 0,0 400,0 400,300 0,300"
+
+test "`side` and `walls` come once each, in either order, and need each other" {
+  border = parse(each("side 100\n{box}", "{box}\nside 100")).site.border
+  expect border is :walls(survey, _)
+    and survey == measured(100, [(0, 0), (400, 0), (400, 300), (0, 300)])
+
+  expect complaint(box) == "`walls` needs a `side`"
+  expect complaint("side 100") == "`side` needs `walls`"
+  expect complaint("side 100\nroom 1 1") == "`side` needs `walls`"
+  expect complaint("side 100\nside 100") == "line 2: the plan already has a `side`"
+  for other in [box, "room 1 1", "start 0,0"] {
+    expect complaint("{box}\n{other}") == "line 2: the plan already has an outline"
+    expect complaint("{other}\n{box}") == "line 2: the plan already has an outline"
+  }
+}
+
+test "each mistake in the measurements is explained" {
+  expect complaint("side 10\n{box}") == "accepted"
+  expect complaint("side 1000\nwalls -1000000,-1000000 1000000,1000000 0,1") == "accepted"
+  for length in ["9", "1001", "62.5"] {
+    expect complaint("side {length}")
+      .starts_with("line 1: expected a whole number from 10 to 1000,")
+  }
+
+  for corner in ["1000001,0", "0,-1000001", "0.5,0"] {
+    expect complaint("{box} {corner}").contains("a whole number from -1000000 to 1000000,")
+  }
+
+  expect complaint("{box} 7") == `line 1: expected a corner such as 4200,3600, but found "7"`
+  expect complaint("walls 0,0 1,1") == "line 1: expected `walls X,Y X,Y X,Y...`"
+  expect complaint("{box} 0,0") == "line 1: the walls repeat the corner 0,0"
+  expect complaint("{box} 400,9") == "line 1: the walls touch at 400,9"
+  expect complaint("walls 0,0 4,0 0,3 4,3")
+    == "line 1: the walls from 0,0 to 4,3 and from 0,3 to 4,0 cross"
+}
+
+test "a hint may be on a wall, but not on a corner that's sawn off" {
+  expect complaint("side 100\n{box}\nhint {each("0,0", "0,2", "2,3", "3,1")} 1") == "accepted"
+  expect complaint("side 100\n{box}\nhint 5,1 1") == "line 3: this hint is outside the outline"
 }
 
 test "the largest numbers don't overflow" {
