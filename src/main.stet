@@ -1,7 +1,8 @@
-// The command: it reads a plan, writes a picture, and reports on standard error.
+// The command: it reads a plan, writes a picture or a cutting list, and reports on standard error.
 import cli
 import io
 import system
+import ./cutting
 import ./diagram
 import ./grid { Wood }
 import ./guide
@@ -12,16 +13,23 @@ import ./plan { Plan }
 import ./relief { Relief }
 import ./sculpting { Sculpture, sculpt }
 import ./shortage { is_impossible }
+import ./site { Site }
+import ./survey { Survey }
 
 // Fills a plan's outline with a tumbling block floor, and draws it as SVG.
 data Options {
   plan: cli.FileOrDash,
-  out: cli.File?,  // save the picture here, and don't print it
+  out: cli.File?,  // save the picture or the list here, and don't print it
   guide: Bool,     // number the columns and rows, and mark the hints and fixed pieces
   flips: Size?,    // stop after N flips, to see the hills part grown
+  cuts: Bool,      // list the cuts along the walls, in place of the picture
 }
 
 Options is cli.Cli { plan as "PLAN", out as "-o --out FILE", flips as "--flips N" }
+
+fn Options.product(self) -> Str {
+  if @cuts { "the cutting list" } else { "the picture" }
+}
 
 const exit_impossible: u8 = 1
 const exit_bad_input: u8 = 2
@@ -31,8 +39,8 @@ data Failure { exit_code: u8, message: Text }
 
 fn bad_input(take message: Text) -> Failure { Failure { exit_code: exit_bad_input, message } }
 
-fn not_written(e: io.Error) -> Failure {
-  Failure { exit_code: exit_not_written, message: "the picture wasn't written: {e}" }
+fn not_written(options: Options, e: io.Error) -> Failure {
+  Failure { exit_code: exit_not_written, message: "{options.product()} wasn't written: {e}" }
 }
 
 fn read_plan(options: Options) -> Plan {
@@ -42,8 +50,11 @@ fn read_plan(options: Options) -> Plan {
   // The plan's file is known by its text, since a pipe doesn't say where that came from. A script
   // may have read the first lines itself.
   out = options.out else return parsed
-  holds_plan = file_ends_with(out.path(), bytes) catch e { fail not_written(e) }
-  if holds_plan { fail bad_input("the picture would overwrite the plan") }
+  holds_plan = file_ends_with(out.path(), bytes) catch e { fail not_written(options, e) }
+  if holds_plan {
+    fail bad_input("{options.product()} would overwrite the plan")
+  }
+
   parsed
 }
 
@@ -56,10 +67,15 @@ fn file_ends_with(path: Path, bytes: [u8]) -> Bool {
   file.read_exact(stat.size - bytes.size, bytes.size) == bytes
 }
 
-fn write_picture(options: Options, svg: Str) {
+fn survey_of(site: Site) -> Survey {
+  :walls(survey, _) = site.border else fail bad_input("--cuts needs a plan with `walls`")
+  survey
+}
+
+fn write_product(options: Options, text: Str) {
   claim if succeeds { io.save_or_print returned _ }
 
-  io.save_or_print(options.out?.path(), add => add(svg)) catch e { fail not_written(e) }
+  io.save_or_print(options.out?.path(), add => add(text)) catch e { fail not_written(options, e) }
 }
 
 fn summary(sculpture: Sculpture, hints: [Hint]) -> List<Text> {
@@ -123,10 +139,28 @@ fn run(options: Options) {
 
   // The summary is of that same floor, and of all the plan's hints.
   claim before summary(summarized, checked) {
-    last parquet.draw(drawn, _) returned _
-      and identical(drawn, summarized.floor)
+    (options.cuts
+        or (last parquet.draw(drawn, _) returned _ and identical(drawn, summarized.floor)))
       and last read_plan returned given
       and checked == given.hints
+  }
+
+  // With a cutting list, it's of the floor that would have been drawn.
+  claim before summary(summarized, _) {
+    last sculpt(_, wanted, limit) returned shaped
+      and identical(summarized, shaped)
+      and limit == options.flips
+      and last read_plan returned given
+      and wanted == given.hints
+      and identical(summarized.floor.site, given.site)
+  }
+
+  // The list is made from the plan's own measurements, and only if a floor fits.
+  claim before cutting.list(listed) {
+    last read_plan returned given
+      and given.site.border is :walls(measured, _)
+      and listed == measured
+      and sculpt returned _
   }
 
   // A plan is only called impossible if it is.
@@ -138,23 +172,33 @@ fn run(options: Options) {
   }
 
   // Those are what the user is given.
-  claim if succeeds { write_picture returned _ and io.print_error called }
+  claim if succeeds { write_product returned _ and io.print_error called }
   claim before io.print_error(text) { last summary returned lines and text == lines.join("\n") }
-  claim before write_picture(_, svg) {
-    (last parquet.draw returned picture and svg == picture)
-      or (last diagram.draw returned picture and svg == picture)
+  claim before write_product(_, text) {
+    if options.cuts {
+      last cutting.list returned list and text == list
+    } else {
+      (last parquet.draw returned picture and text == picture)
+        or (last diagram.draw returned picture and text == picture)
+    }
   }
 
   Plan { site, hints } = read_plan(options)
+  to_list: Survey? = if options.cuts { survey_of(site) } else { none }
   match pair(site) {
     :filled(paired) => {
       sculpture = sculpt(paired, hints, options.flips)
-      overlays = if options.guide { guide.overlays(site, hints) } else { [] }
-      write_picture(options, parquet.draw(sculpture.floor, overlays))
+      if to_list is some(survey) {
+        write_product(options, cutting.list(survey))
+      } else {
+        overlays = if options.guide { guide.overlays(site, hints) } else { [] }
+        write_product(options, parquet.draw(sculpture.floor, overlays))
+      }
+
       io.print_error(summary(sculpture, hints).join("\n"))
     }
     :impossible(shortage) => {
-      write_picture(options, diagram.draw(site, shortage))
+      if not options.cuts { write_product(options, diagram.draw(site, shortage)) }
       fail Failure {
         exit_code: exit_impossible,
         message: "no floor fits: {diagram.describe(shortage)}",

@@ -278,7 +278,7 @@ fn halves_of(pieces: [Piece]) -> Set<Triangle> {
   Set.of(pieces.flat_map(piece => [piece.half(:left), piece.half(:right)]))
 }
 
-test "the picture fills a measured room once, and the summary is true of it" (
+test "the picture fills a measured room once, and the summary and the list are true of it" (
   seed: Int,
   flip_limit: u8,
 ) with scenarios {
@@ -306,10 +306,57 @@ test "the picture fills a measured room once, and the summary is true of it" (
     lines = ran.stderr.lines().map(line => "{line}")
     expect lines[..3] == picture.entries().map(((_, label)) => label)
 
+    listed = run_command("- --cuts --flips {flip_limit}", input: plan)
+    expect listed == CommandResult { stdout: cutting.list(survey), stderr: ran.stderr }
+
     reached = cubes_above_plain(seen)
     missed = hints.filter(((point, cubes)) => reached[point] != cubes)
     expect lines[4..] == missed.map(((point, cubes)) => {
       "missed the hint at {point}: wanted {cubes}, reached {reached[point]}"
     })
+  })
+}
+
+const closet = "side 100\nwalls 0,0 400,0 400,300 0,300\n"
+
+test "the cutting list is printed or saved in place of the picture" with scenarios {
+  (given, count) = each(
+    (closet, "maple: 6 (3 whole, 3 cut)"),
+    (
+      "side 75\nwalls -100,-60 -100,200 20,200 20,125 160,125 160,10 90,-60",
+      "maple: 7 (1 whole, 6 cut)",
+    ),
+  )
+
+  with_tool(() => {
+    list = cutting.list(survey_of(plan.parse(given).site))
+    stderr = run_command("-", input: given).stderr
+    expect stderr.starts_with(count)
+    expect run_command("- --cuts", input: given) == CommandResult { stdout: list, stderr }
+    expect run_command("- --cuts --guide -o cuts", input: given) == CommandResult { stderr }
+    expect read_file("cuts") == list
+  })
+}
+
+test "no list is written without walls, or if no floor fits" with scenarios {
+  set_time_limit(120s)
+  with_tool(() => {
+    arguments = each("- --cuts", "- --cuts -o old.svg")
+    expect run_command(arguments, input: hall) == refusal(2, "--cuts needs a plan with `walls`")
+    expect run_command(arguments, input: impossible.utf8_lossy()).exit_code == 2
+    expect run_command(arguments, input: parlor + "fix maple 1,15\nfix maple 1,16") == refusal(
+      1,
+      "no floor fits: the triangle with corners 0,16 0,17 1,16 has no free neighbor to pair with",
+    )
+    expect read_file("old.svg") == "old"
+  })
+}
+
+test "the list never overwrites the plan, and exits with 3 if it can't be saved" with scenarios {
+  with_tool(() => {
+    scenarios.write_file("closet", closet)
+    expect run_command("closet --cuts -o closet")
+      == refusal(2, "the cutting list would overwrite the plan")
+    expect run_command("closet --cuts -o nowhere/cuts").exit_code == 3
   })
 }

@@ -8,6 +8,11 @@ pub const max_side = 1000
 
 pub type Side = Int where min_side <= it <= max_side
 
+// A grid point's exact X and Y.
+pub fn half_millimetres(point: Point, side: Side) -> (Surd, Int) {
+  (Surd { roots: point.x * side }, (2 * point.y + point.x) * side)
+}
+
 // A part of a wall. Its ends go from 0 at the wall's first corner to 1 at its second.
 pub data Stretch { start: Fraction, end: Fraction }
 

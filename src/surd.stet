@@ -38,3 +38,14 @@ pub fn Fraction.of(over: Int, under: Int) -> Fraction {
 pub fn Fraction.is_below(self, other: Fraction) -> Bool {
   @over.times(other.under).minus(other.over.times(@under)).sign() < 0
 }
+
+// The nearest whole number, with halves going up. It has to be within `bound` of zero.
+pub fn Fraction.rounded(self, bound: Size) -> Int {
+  var low = -bound, high = Int(bound)
+  while low < high {
+    middle = (low + high).floor_div(2)
+    if @is_below(Fraction.of(2 * middle + 1, 2)) { high = middle } else { low = middle + 1 }
+  }
+
+  low
+}

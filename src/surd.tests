@@ -13,3 +13,11 @@ test "fractions are compared by their values" {
   expect Fraction.of(265, 153).is_below(root) and root.is_below(Fraction.of(1351, 780))
   expect not Fraction.of(1, 2).is_below(Fraction.of(2, 4))
 }
+
+test "a fraction rounds to the nearest, and a half goes up" (over: i8, under: u8) {
+  // A factor that's all but zero changes nothing.
+  tiny = Surd { whole: 1351, roots: -780 }
+  divisor = 1 + Int(under) % 8
+  expect Fraction { over: tiny.scaled(over), under: tiny.scaled(divisor) }.rounded(bound: 128)
+    == (2 * Int(over) + divisor).floor_div(2 * divisor)
+}

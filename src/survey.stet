@@ -1,7 +1,7 @@
 // A measured room, and the pieces of the plain pattern that it takes.
 import ./grid { Piece, Point }
 import ./outline { Flaw, max_pieces, triangle_above }
-import ./stretch { Side, each_crossing, each_stretch }
+import ./stretch { Side, each_crossing, each_stretch, half_millimetres }
 import ./surd { Surd }
 import ./walls { Walls }
 
@@ -68,9 +68,7 @@ pub fn Survey.points_along_walls(self) -> List<Point> {
 
 // Whether a point is inside the walls or on one.
 pub fn Survey.has_point(self, point: Point) -> Bool {
-  // These are in half millimetres.
-  (x, y) = (Surd { roots: point.x * @side }, (2 * point.y + point.x) * @side)
-
+  (x, y) = half_millimetres(point, @side)
   var is_inside = false
   for wall in @walls.all {
     (from_y, to_y) = (2 * wall.from.y - y, 2 * wall.to.y - y)

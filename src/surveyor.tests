@@ -47,6 +47,19 @@ pub fn saw_line(wall: Wall, piece: Piece, side: Int) -> (Mark, Mark)? {
   if sides.all(((a, b)) => middle.left_of(a, b) > hair) { (from, to) } else { none }
 }
 
+// A piece's cuts, as the cutting list should give them.
+pub fn listed_cuts(survey: Survey, piece: Piece) -> Text {
+  foot = mark_of(piece.foot, survey.side)
+  cuts = survey.walls.all.filter_map(wall => {
+    (from, to) = try saw_line(wall, piece, survey.side)
+    [from.x - foot.x, from.y - foot.y, to.x - foot.x, to.y - foot.y].map(length => {
+      (length + 0.5 + hair).floor().to_int() else panic("it's small")
+    })
+  })
+
+  cuts.sorted().map(cut => "{cut[0]},{cut[1]} to {cut[2]},{cut[3]}").join(" and ")
+}
+
 // Rows of whole cubes, every second one set half a cube over. They cover any `random_room`.
 pub fn plain_pattern() -> List<Piece> {
   var pieces = List<Piece>()

@@ -1,0 +1,59 @@
+// The cutting list, which says where to saw each piece that a wall passes through.
+import ./grid { Piece, Wood }
+import ./stretch { Side, Stretch, each_stretch, half_millimetres }
+import ./surd { Fraction, Surd }
+import ./survey { Survey }
+import ./walls { Wall }
+
+// X and Y in millimetres from a piece's foot.
+type End = (Int, Int)
+
+// The wood that's kept is on the left, going from the first end to the second.
+type Cut = (End, End)
+
+// It's given nothing but the measurements, so no hint or fixed piece can change it.
+pub fn list(survey: Survey) -> Text {
+  var text = ""
+  for (wood, cuts), pieces in batches(cuts_by_piece(survey)) {
+    sawn = cuts.map(((from, to)) => "{from.0},{from.1} to {to.0},{to.1}").join(" and ")
+    feet = pieces.map(piece => "{piece.foot}").join(" ")
+    text.add("{pieces.size} {wood} cut {sawn} at {feet}\n")
+  }
+
+  text
+}
+
+fn cuts_by_piece(survey: Survey) -> Map<Piece, List<Cut>> {
+  var cuts = Map<Piece, List<Cut>>()
+  for wall in survey.walls.all {
+    each_stretch(wall, survey.side, (piece, stretch) => {
+      cuts.get_or_insert(piece, []).push(measure(wall, piece, stretch, survey.side))
+    })
+  }
+
+  cuts
+}
+
+// Gathers the pieces that are sawn alike, in the list's order.
+fn batches(cuts: Map<Piece, List<Cut>>) -> Map<(Wood, List<Cut>), List<Piece>> {
+  pieces = cuts.keys().sorted_by(piece => (Int(piece.wood), piece.foot.x, piece.foot.row()))
+  pieces.group_by(piece => (piece.wood, cuts[piece].sorted()))
+}
+
+fn measure(wall: Wall, piece: Piece, stretch: Stretch, side: Side) -> Cut {
+  (foot_x, foot_y) = half_millimetres(piece.foot, side)
+  x = Surd { whole: 2 * wall.from.x }.minus(foot_x)
+  y = Surd { whole: 2 * wall.from.y - foot_y }
+  (dx, dy) = (wall.to.x - wall.from.x, wall.to.y - wall.from.y)
+  (
+    (advance(x, dx, stretch.start, side), advance(y, dy, stretch.start, side)),
+    (advance(x, dx, stretch.end, side), advance(y, dy, stretch.end, side)),
+  )
+}
+
+// Adds a share of some millimetres to a number of `halves`, and rounds to whole ones. No part of a
+// piece is as much as two sides from its foot.
+fn advance(halves: Surd, millimetres: Int, share: Fraction, side: Side) -> Int {
+  over = halves.times(share.under).plus(share.over.scaled(2 * millimetres))
+  Fraction { over, under: share.under.scaled(2) }.rounded(bound: 2 * side)
+}

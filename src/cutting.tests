@@ -1,0 +1,80 @@
+import ./grid { Point }
+import ./surveyor { listed_cuts, measured, pieces_of, random_room }
+import ./walls { Corner }
+
+test "pieces that are sawn alike share a line, whichever way round the walls go" {
+  corners = [(0, 0), (400, 0), (400, 300), (0, 300)]
+  expect list(measured(100, corners.reversed())) == list(measured(100, corners))
+  expect list(measured(100, corners)) == """
+    1 maple cut 0,100 to 0,0 at 0,0
+    1 maple cut 54,31 to 54,69 at 4,0
+    1 maple cut -33,19 to -33,81 at 5,1
+    2 cherry cut -87,100 to 0,100 at 2,-1 4,-1
+    2 cherry cut 0,100 to -87,100 at 2,2 4,2
+    1 cherry cut -33,19 to -33,119 at 5,0
+    2 walnut cut 0,100 to 87,100 at 0,-1 2,-1
+    2 walnut cut 87,100 to 0,100 at 0,2 2,2
+    1 walnut cut 0,100 to 54,100 and 54,100 to 54,131 at 4,-1
+    1 walnut cut 54,31 to 54,100 and 54,100 to 0,100 at 4,2
+
+    """
+}
+
+test "walls may slant or turn inward, and halves go up" {
+  corners = [(-100, -60), (-100, 200), (20, 200), (20, 125), (160, 125), (160, 10), (90, -60)]
+  expect list(measured(75, corners)) == """
+    1 maple cut 30,58 to 30,17 at -2,0
+    1 maple cut -35,53 to 39,53 and -35,55 to -35,53 at -1,-2
+    1 maple cut -35,55 to -35,20 at -1,1
+    1 maple cut -39,53 to 25,53 and 25,53 to 30,58 at 1,-2
+    1 maple cut -45,26 to -45,49 and 22,13 to -22,13 at 1,1
+    1 maple cut 30,17 to 30,58 at 2,0
+    1 cherry cut -35,95 to -35,20 at -1,0
+    1 cherry cut -26,15 to 0,15 at 0,-1
+    1 cherry cut 0,50 to -65,50 at 0,2
+    1 cherry cut -45,88 to -45,101 and -22,88 to -45,88 at 1,0
+    1 cherry cut -35,20 to 0,55 at 2,-1
+    1 cherry cut -35,20 to -35,88 and -35,88 to -65,88 at 3,0
+    1 walnut cut 30,92 to 30,17 at -2,-1
+    1 walnut cut 30,50 to 30,17 and 65,50 to 30,50 at -2,2
+    1 walnut cut 0,15 to 26,15 at 0,-1
+    1 walnut cut 20,12 to 20,50 and 20,50 to 0,50 at 0,2
+    1 walnut cut 65,88 to 22,88 at 1,0
+    1 walnut cut 0,55 to 30,85 and 30,85 to 30,92 at 2,-1
+
+    """
+}
+
+test "each wall gives one cut, even in a line with the last, or around a tiny room" {
+  expect list(measured(1000, [(0, 500), (1, 500), (2, 500), (0, 501)]))
+    == "1 maple cut 0,500 to 1,500 and 0,501 to 0,500 and 1,500 to 2,500 and 2,500 to 0,501 at 0,0\n"
+}
+
+test "a wall that all but follows a side is measured exactly" {
+  (wall, top) = (
+    Wall { from: Corner { x: -716035, y: -413403 }, to: Corner { x: 716035, y: 413403 } },
+    Piece { wood: :maple, foot: Point.at(0, 0) },
+  )
+
+  stretch = Stretch.of(wall, top, 999) else panic("it takes a sliver")
+  expect measure(wall, top, stretch, 999) == ((0, 0), (865, 500))
+}
+
+test "the list has each cut piece once, with the cuts that a second way of measuring gives" (
+  seed: Int,
+) {
+  survey = random_room(seed)
+  var left =
+    pieces_of(survey).0.map(piece => (piece, "{piece.wood} cut {listed_cuts(survey, piece)}"))
+  left.sort_by(((piece, _)) => (Int(piece.wood), piece.foot.x, piece.foot.row()))
+
+  var expected = ""
+  while not left.is_empty() {
+    sawn = left[0].1
+    feet = left.filter(each => each.1 == sawn).map(each => "{each.0.foot}")
+    expected.add("{feet.size} {sawn} at {feet.join(" ")}\n")
+    left.retain(each => each.1 != sawn)
+  }
+
+  expect list(survey) == expected
+}
