@@ -12,3 +12,6 @@ echo 'room 1000 1000' | expect_walnut 1000000
 
 # No floor that's allowed has a longer edge than this strip.
 printf 'start 0,0\nwalk 3000000 ne\nwalk 1 n\nwalk 3000000 sw\nwalk 1 s\n' | expect_walnut 3000000
+
+printf 'side 10\nwalls 0,0 16105,0 16105,16105 0,16105\n' |
+  expect_walnut '999750 (997353 whole, 2397 cut)'

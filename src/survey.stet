@@ -1,4 +1,5 @@
 // A measured room, and the pieces of the plain pattern that it takes.
+import random
 import ./grid { Piece, Point }
 import ./outline { Flaw, max_pieces, triangle_above }
 import ./stretch { Side, each_crossing, each_stretch, half_millimetres }
@@ -18,8 +19,9 @@ pub fn Survey.layout(self, limit: Size = max_pieces) -> Layout {
   spare_area = Surd { whole: -@walls.doubled_area(), roots: limit * @side * @side }
   if spare_area.sign() < 0 { fail Flaw.too_large }
 
-  var cut = Set<Piece>()
-  for wall in @walls.all {
+  // Walls that run close together cut the same pieces, so the limit is reached sooner out of order.
+  var cut = Set<Piece>(), rng = random.new(1)
+  for wall in rng.sample(@walls.all, @walls.all.size) {
     each_stretch(wall, @side, (piece, _) => { cut.add(piece) })
     if cut.size > limit { fail Flaw.too_large }
   }

@@ -65,26 +65,29 @@ fn Wall.separates_ends_of(self, other: Wall) -> Bool {
 // quick to check (Shamos and Hoey). Walls have to be neighbors along that line before they cross.
 fn check_apart(walls: [Wall]) {
   order = List.filled_by(walls.size, index => index).sorted_by(index => walls[index].from.rank())
+  onward = walls.map(wall => {
+    if wall.from.rank() < wall.to.rank() { wall } else { Wall { from: wall.to, to: wall.from } }
+  })
 
-  // The walls that the line meets, from the bottom up, each turned to point the way that it moves.
-  var met = List<Wall>()
+  // The walls that the line meets, from the bottom up. They're kept by number, which is the
+  // quickest to shift along.
+  var met = List<u32>()
   for index in order {
     corner = walls[index].from
-    place = met.partition_point(wall => wall.turn_to(corner) > 0)
-    while place < met.size and met[place].turn_to(corner) == 0 {
-      if met.remove(place).to != corner { fail Tangle.touches(corner) }
+    place = met.partition_point(wall => onward[wall].turn_to(corner) > 0)
+    while place < met.size and onward[met[place]].turn_to(corner) == 0 {
+      if onward[met.remove(place)].to != corner { fail Tangle.touches(corner) }
     }
 
-    var begun = [walls[(index - 1).floor_mod(walls.size)].from, walls[index].to]
-      .filter(neighbor => neighbor.rank() > corner.rank())
-      .map(neighbor => Wall { from: corner, to: neighbor })
-    if begun.size == 2 and begun[0].turn_to(begun[1].to) < 0 { begun.reverse() }
-    for offset, wall in begun { met.insert(place + offset, wall) }
+    var begun =
+      [(index - 1).floor_mod(walls.size), index].filter(wall => onward[wall].from == corner)
+    if begun is [a, b] and onward[a].turn_to(onward[b].to) < 0 { begun.reverse() }
+    for offset, wall in begun { met.insert(place + offset, u32(wall)) }
 
     for upper in [place, place + begun.size] {
-      if met.get(upper - 1) is some(a) and met.get(upper) is some(b) {
-        if a.separates_ends_of(b) and b.separates_ends_of(a) { fail Tangle.crosses(a, b) }
-      }
+      if upper == 0 or upper == met.size { continue }
+      (a, b) = (onward[met[upper - 1]], onward[met[upper]])
+      if a.separates_ends_of(b) and b.separates_ends_of(a) { fail Tangle.crosses(a, b) }
     }
   }
 }

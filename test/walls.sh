@@ -1,0 +1,52 @@
+#!/bin/sh
+# Runs large measured rooms through the built program, $PROGRAM. It runs in an empty folder.
+set -eu
+
+# Lists the cuts for the file `plan` in the file `out`, and checks the exit code.
+expect_exit() {
+  code=0
+  timeout 30 "$PROGRAM" plan --cuts > out 2> err || code=$?
+  [ "$code" = "$1" ] || { echo "expected exit code $1, but got $code: $(cat err)"; exit 1; }
+}
+
+expect_too_large() {
+  expect_exit 2
+  grep 'too large: a floor can have at most 3000000 pieces' err
+  [ ! -s out ]
+}
+
+expect_every_piece_listed() {
+  expect_exit 0
+  for wood in maple cherry walnut; do
+    listed=$(awk -v wood=$wood '$2 == wood { count += $1 } END { print count }' out)
+    grep -F "$wood: $listed (0 whole, $listed cut)" err
+  done
+}
+
+# A comb with this side, and this many teeth of this length. Teeth and gaps are 1 mm wide.
+comb() {
+  awk -v side="$1" -v teeth="$2" -v end="$(($3 / 2))" 'BEGIN {
+    printf "side %d\nwalls %d,%d %d,0", side, -end, 2 * teeth - 1, -end
+    for (y = 0; y < 2 * teeth; y += 2) {
+      printf " %d,%d %d,%d %d,%d %d,%d", 1 - end, y, end, y, end, y + 1, 1 - end, y + 1
+    }
+  }' > plan
+}
+
+# The last has the area of fewer than 3000000 pieces, but its cut ones count in full.
+for length in 1000000 20000 16115; do
+  printf 'side 10\nwalls %s\n' "0,0 $length,0 $length,$length 0,$length" > plan
+  expect_too_large
+done
+
+# About a hundred walls pass through each piece, so following them all would take minutes.
+comb 100 7500 2000000
+expect_too_large
+
+# These 200,000 walls can't be checked in time by trying every pair.
+comb 1000 50000 200
+expect_every_piece_listed
+
+# Only the pieces count, and not the width or the height.
+printf 'side 100\nwalls -1000000,-1000000 1000000,999950 1000000,1000000\n' > plan
+expect_every_piece_listed
