@@ -36,8 +36,25 @@ fn cuts_by_piece(survey: Survey) -> Map<Piece, List<Cut>> {
 
 // Gathers the pieces that are sawn alike, in the list's order.
 fn batches(cuts: Map<Piece, List<Cut>>) -> Map<(Wood, List<Cut>), List<Piece>> {
-  pieces = cuts.keys().sorted_by(piece => (Int(piece.wood), piece.foot.x, piece.foot.row()))
-  pieces.group_by(piece => (piece.wood, cuts[piece].sorted()))
+  // Every piece is in the batch for its own wood and cuts, just once, and nothing else is in any.
+  claim every piece in cuts.keys() { result.has(sawing_of(piece, cuts)) }
+  claim if in_order(cuts) returns pieces {
+    every sawing, batch in result {
+      batch == pieces.filter(piece => sawing_of(piece, cuts) == sawing)
+    }
+  }
+
+  in_order(cuts).group_by(piece => sawing_of(piece, cuts))
+}
+
+fn in_order(cuts: Map<Piece, List<Cut>>) -> List<Piece> {
+  claim every piece: Piece { result.count(each => each == piece) == Int(cuts.has(piece)) }
+
+  cuts.keys().sorted_by(piece => (Int(piece.wood), piece.foot.x, piece.foot.row()))
+}
+
+fn sawing_of(piece: Piece, cuts: Map<Piece, List<Cut>>) -> (Wood, List<Cut>) {
+  (piece.wood, cuts[piece].sorted())
 }
 
 fn measure(wall: Wall, piece: Piece, stretch: Stretch, side: Side) -> Cut {
