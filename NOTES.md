@@ -1,7 +1,7 @@
 # Notes
 
 ## Open questions
-None.
+- Does rule 7's "few seconds" have to hold for a comb of thousands of long walls, a millimetre or so apart? If its area and its cut pieces are each within the limit, and only its whole pieces take it over, every cut is found before it's refused. That can take minutes.
 
 ## Rules that must always hold
 1. Every triangle inside my outline is covered exactly once, and no piece sticks out.

@@ -10,7 +10,7 @@ Build it with `stet build -o tmp/tumble`, and then:
     walnut: 1408
     flips: 1871 (1557 added a cube, 314 removed one)
 
-Without `-o` the picture is printed, and a plan named `-` is read from standard input. `--guide` numbers the grid and marks your hints and fixed pieces, which helps while you write a plan. `--flips N` stops after N flips.
+Without `-o` the picture is printed, and a plan named `-` is read from standard input. `--guide` numbers the grid and marks your hints and fixed pieces, which helps while you write a plan. `--flips N` stops after N flips. `--cuts` gives a measured room's cutting list in place of the picture.
 
 ## Plans
 
@@ -24,40 +24,59 @@ Without `-o` the picture is printed, and a plan named `-` is read from standard 
 | `room ACROSS ROWS` | A saw-toothed outline that the plain pattern fits exactly. It has about 2 columns for each cube across, and 1.5 grid rows for each row of cubes. |
 | `start COLUMN,ROW` | In place of `room`, begins an outline of your own, as in examples/hexagon.plan. It has to return to its start without touching itself. |
 | `walk TIMES DIRECTION...` | Continues it. The directions are `n`, `ne`, `se`, `s`, `sw` and `nw`. `walk 5 n` is a straight wall, and `walk 5 se ne` is five teeth. |
+| `walls X,Y X,Y X,Y...` | In place of `room` or `start`, the corners of a measured room, as in examples/measured.plan. They're in whole millimetres, rightward and upward, within 1000000 of zero, and go either way round. Walls may not cross or touch, and no corner repeats. |
+| `side MILLIMETRES` | The length of a piece's side, from 10 to 1000. It comes with `walls`, and only then. |
 | `hint COLUMN,ROW CUBES [reach STEPS]` | Asks for this many cubes on top of the plain pattern at a point, or for a hollow if it's negative. The reach is the hill's radius, by default 6 steps for each cube. |
 | `fix WOOD COLUMN,ROW` | Fixes a piece by its lowest corner. `maple` is a cube's top, `cherry` its left face and `walnut` its right face. |
 
 Columns count to the right and rows upward, and odd columns sit half a step higher. A floor can only be so steep: allow at least three steps of distance for each cube of height. A hint that can't be met is approached, and reported.
 
-Heights count from the outline's average, and a straight wall climbs or falls all along its length. So near the corners of an outline with straight walls, the floor isn't at height 0 even with no hints. The corners of examples/hexagon.plan are at 3 and -3 by turns.
+Without `walls`, heights count from the outline's average, and a straight `walk` climbs or falls all along its length. So near the corners of such an outline, the floor isn't at height 0 even with no hints. The corners of examples/hexagon.plan are at 3 and -3 by turns.
 
 If no floor fits, as with `tmp/tumble examples/impossible.plan -o tmp/why.svg`, the picture marks some triangles in red, and in blue all the partners that they have, which are too few. If six red triangles or fewer can show that, it marks as few as possible.
 
-The exit code is 0 for a floor, 1 if none fits, 2 for a bad plan or option, and 3 if the picture couldn't be written.
+The exit code is 0 for a floor, 1 if none fits, 2 for a bad plan or option, and 3 if the picture or the list couldn't be written.
 
-The largest floor is 3000000 pieces, including the fixed ones, so `room 1000 1000` is just allowed. An outline that encloses more than their 6000000 triangles is refused as a bad plan, whatever its shape.
+The largest floor is 3000000 pieces, including the fixed and cut ones, so `room 1000 1000` is just allowed. An outline that encloses more than their 6000000 triangles is refused as a bad plan, whatever its shape.
 
-A floor of 30000 pieces takes a fraction of a second, and the largest takes up to a minute and 2 to 3 GB. It takes longer with thousands of hints or fixed pieces, or with a hill as wide as the floor, since each cube is a flip.
+A floor of 30000 pieces takes a fraction of a second, and the largest takes up to a minute and 2 to 3 GB. It takes longer with thousands of hints or fixed pieces, or with a hill as wide as the floor, since each cube is a flip. It also takes longer if dozens of walls pass through each piece, since each cut is found separately.
+
+## Measured rooms
+
+Grid point 0,0 lies at 0,0 mm. Rows are one side apart, and columns side × √3/2. The plain pattern is spread over the room at height 0, with a maple piece's lowest corner at 0,0. A piece is *cut* if a wall passes through it, however little it takes or leaves, but not if the wall only runs along its side or touches its corner. Cut pieces stay put, and only the *whole* ones inside are rearranged. A hint has to be inside the walls or on one, and a fixed piece has to lie on whole pieces.
+
+The summary and the legend give each wood as `maple: 600 (564 whole, 36 cut)`. With `--cuts`, you get lines like these:
+
+    2 walnut cut 87,100 to 0,100 at 0,2 2,2
+    1 walnut cut 0,100 to 54,100 and 54,100 to 54,131 at 4,-1
+
+Each has the number of pieces that are sawn alike, their wood, a cut for each wall that passes through, and their lowest corners as grid points. A cut's ends are in millimetres from the uncut piece's lowest corner, rounded to the nearest, with halves going up. Keep the wood on the left, going from the first end to the second.
+
+The list depends only on `side` and `walls`, so you can saw before the hills are settled. If no floor fits the fixed pieces, no list is written.
 
 ## How far it can be trusted
 
 **Proved,** from the plan as it was read to the floor that's handed to the drawing code
 - A `room` is refused for its size just when its cubes make more than 3000000 pieces. A `walk` is only accepted if its measured area is within the limit, and only called too large if it's over. Measuring that area, and that a walk's limit is the same as a room's, are only tested.
-- A flip leaves every triangle covered exactly once with nothing sticking out, and doesn't move a fixed piece or change the count of any wood. If its three pieces are loose and lie the right way, it turns them and no others.
+- A measured room is only accepted if the whole and cut pieces that were found are within the limit. That no smaller one is refused is only tested.
+- A flip leaves every triangle covered exactly once with nothing sticking out, and doesn't move a fixed or cut piece or change the count of any wood. If its three pieces are loose and lie the right way, it turns them and no others.
 - The floor that's drawn has the plan's outline and fixed pieces, and the code that shaped it was given all the plan's hints. Reading the plan, finding the triangles inside its outline, and the shaping itself are only tested.
-- The summary gives each wood the number of its pieces in that same floor. The counts in the picture's legend are only tested.
+- A measured room's floor has every cut piece that was found, and its other pieces cover just the triangles of the whole ones that were found. Finding them is only tested.
+- The cutting list is made from nothing but the plan's `side` and `walls`, and is only written if a floor fits. Each piece that it finds a cut for is gathered into exactly one line. That those are the picture's cut pieces, and the line's wording, are only tested.
+- The summary gives each wood the number of its pieces in that same floor, and how many of them are cut. The counts in the picture's legend are only tested.
 - The summary has a line for each hint that this floor misses, and for no other. Measuring the floor's heights, and the wording of that line, are only tested.
-- The page has room for the whole outline, above the legend. That the pieces are then drawn in their places is only tested.
+- The page has room for the whole outline, above the legend. That the pieces are then drawn in their places, and that `walls` are on the page, is only tested.
 
 None of this proves that a run finishes, or that it has enough memory.
 
 **Checked on every run,** by checks that are proved to be enough. If a search went wrong, the program would stop and draw nothing.
-- Before the first flip, the floor covers every triangle exactly once, and has all the fixed pieces.
+- Before the first flip, the floor covers every triangle exactly once, and has all the fixed and cut pieces.
 - When a plan is called impossible, the stranded triangles really have too few partners, the partners that are listed are exactly theirs, and no floor at all could fill it. Marking them in the picture is only tested.
 
 **Only tested**
 - Reading the plan, and finding the triangles inside its outline.
-- The pictures. Tests read the SVG back, and check each piece's place and color, the marked triangles, the legend, the guide, and that the floor is on the page. Generated plans go through the whole command, and the summary is compared with what its picture shows.
+- Which walls cross or touch, which pieces are cut or whole, which points are in the room, and each cut's ends. Small generated rooms are compared with a slow model, and their whole pieces and kept parts are added up to the room's area.
+- The pictures. Tests read the SVG back, and check each piece's place and color, the trimming at the walls, the marked triangles, the legend, the guide, and that the floor is on the page. Generated plans go through the whole command, and the summary is compared with what its picture shows.
 - That the searches always find a floor or a shortage.
 - That the marked shortage is a smallest one, if any has six triangles or fewer. On small sites, it's compared with every set of that many.
 - The heights, which are compared with a second way of measuring them.
