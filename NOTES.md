@@ -1,7 +1,7 @@
 # Notes
 
 ## Open questions
-- Does rule 7's "few seconds" have to hold for a comb of thousands of long walls, a millimetre or so apart? If its area and its cut pieces are each within the limit, and only its whole pieces take it over, every cut is found before it's refused. That can take minutes.
+- Does rule 7's "few seconds" have to hold for a comb of thousands of walls, each a kilometre or two long and a millimetre or so from the next? One of 8000 walls took 9 seconds to refuse. With far more walls, or only a few pieces too many, it could take minutes.
 
 ## Rules that must always hold
 1. Every triangle inside my outline is covered exactly once, and no piece sticks out.

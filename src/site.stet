@@ -46,23 +46,23 @@ pub fn Site.new(take outline: Outline) -> Site {
 // `layout` has to be the survey's.
 pub fn Site.within(take survey: Survey, layout: Layout) -> Site {
   claim result.border is :walls(measured, _) and measured == survey
-  claim result.cut == layout.cut.keys() and result.fixed.is_empty()
+  claim result.cut == layout.cut and result.fixed.is_empty()
 
   // Only the whole pieces can be rearranged.
   claim every triangle: Triangle {
     Int(result.open.has(triangle)) == layers(layout.whole, triangle)
   }
 
-  cut = layout.cut.keys()
+  Layout { cut, whole } = layout
   var rim = Set.of(survey.points_along_walls())
   for piece in cut { rim.extend(piece.corners().ring()) }
 
   Site {
     border: :walls(survey, rim.into_list()),
-    triangles: triangles_under(cut + layout.whole),
+    triangles: triangles_under(cut + whole),
     cut,
     fixed: [],
-    open: triangles_under(layout.whole),
+    open: triangles_under(whole),
   }
 }
 

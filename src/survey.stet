@@ -4,12 +4,12 @@ import ./grid { Piece, Point }
 import ./outline { Flaw, max_pieces, triangle_above }
 import ./stretch { Side, each_crossing, each_stretch, half_millimetres }
 import ./surd { Surd }
-import ./walls { Walls }
+import ./walls { Wall, Walls }
 
 pub data Survey { side: Side, walls: Walls }
 
 // `whole` goes from left to right and bottom to top, by the halves that point right.
-pub data Layout { cut: Set<Piece>, whole: List<Piece> }
+pub data Layout { cut: List<Piece>, whole: List<Piece> }
 
 // Only tests pass their own `limit`.
 pub fn Survey.layout(self, limit: Size = max_pieces) -> Layout {
@@ -19,37 +19,63 @@ pub fn Survey.layout(self, limit: Size = max_pieces) -> Layout {
   spare_area = Surd { whole: -@walls.doubled_area(), roots: limit * @side * @side }
   if spare_area.sign() < 0 { fail Flaw.too_large }
 
-  // Walls that run close together cut the same pieces, so the limit is reached sooner out of order.
-  var cut = Set<Piece>(), rng = random.new(1)
-  for wall in rng.sample(@walls.all, @walls.all.size) {
-    each_stretch(wall, @side, (piece, _) => { cut.add(piece) })
-    if cut.size > limit { fail Flaw.too_large }
+  // Walls that run close together cut the same pieces, and could take minutes to follow. To reach
+  // the limit sooner, they're taken out of order, and most of them wait until the inside is
+  // counted.
+  var is_cut = Map<Piece, Bool>(), rng = random.new(1), cuts = 0
+  var waiting = rng.sample(@walls.all, @walls.all.size)
+  while cuts < 2 * limit and waiting.pop() is some(wall) {
+    cuts += @mark_cuts(wall, edit is_cut, limit)
   }
 
-  // A piece that isn't cut is inside if the middle of either half is.
-  var whole = List<Piece>()
-  crossings = @crossings()
+  @add_inside(edit is_cut, limit)
+  for wall in waiting { _ = @mark_cuts(wall, edit is_cut, limit) }
+
+  var layout = Layout { cut: [], whole: [] }
+  for piece, was_cut in is_cut {
+    if was_cut { layout.cut.push(piece) } else { layout.whole.push(piece) }
+  }
+
+  layout
+}
+
+// Returns how many pieces the wall cuts.
+fn Survey.mark_cuts(self, wall: Wall, edit is_cut: Map<Piece, Bool>, limit: Size) -> Int {
+  var cuts = 0
+  each_stretch(wall, @side, (piece, _) => {
+    is_cut[piece] = true
+    cuts += 1
+  })
+
+  if is_cut.size > limit { fail Flaw.too_large }
+  cuts
+}
+
+// Adds each piece that has the middle of its right-pointing half in the room, as whole ones all do.
+fn Survey.add_inside(self, edit is_cut: Map<Piece, Bool>, limit: Size) {
+  crossings = @crossings(limit)
   for index in 0..crossings.size by 2 {
     (strip, way_in) = crossings[index]
     (_, way_out) = crossings[index + 1]
     for rung in way_in..way_out {
       triangle = triangle_above(strip, rung)
-      if triangle.pointing == :left or cut.has(triangle.plain_piece()) { continue }
-      whole.push(triangle.plain_piece())
-      if cut.size + whole.size > limit { fail Flaw.too_large }
+      if triangle.pointing == :right { _ = is_cut.get_or_insert(triangle.plain_piece(), false) }
     }
-  }
 
-  Layout { cut, whole }
+    if is_cut.size > limit { fail Flaw.too_large }
+  }
 }
 
 // Going up each strip, these rungs lead in and out by turns. Two at one rung cancel.
-fn Survey.crossings(self) -> List<(Int, Int)> {
+fn Survey.crossings(self, limit: Size) -> List<(Int, Int)> {
   var crossings = Set<(Int, Int)>()
   for wall in @walls.all {
     each_crossing(wall, @side, (strip, rung) => {
       if not crossings.swap_remove((strip, rung)) { crossings.add((strip, rung)) }
     })
+
+    // Each of these rungs belongs to a cut piece, and no piece has more than four.
+    if crossings.size > 4 * limit { fail Flaw.too_large }
   }
 
   crossings.into_list().sorted()

@@ -4,7 +4,7 @@ test "the cut and whole pieces are those that trying every one finds" (seed: Int
   survey = random_room(seed)
   (cut, whole) = pieces_of(survey)
   layout = survey.layout()
-  expect layout.cut == Set.of(cut)
+  expect layout.cut.size == cut.size and Set.of(layout.cut) == Set.of(cut)
   expect layout.whole.size == whole.size and Set.of(layout.whole) == Set.of(whole)
 }
 
@@ -34,7 +34,7 @@ test "a room is too large just when its whole and cut pieces are too many" (seed
 
 test "a room may lie within one piece" {
   layout = measured(1000, [(0, 500), (1, 500), (0, 501)]).layout()
-  expect layout.cut.keys() == [Piece { wood: :maple, foot: Point.at(0, 0) }]
+  expect layout.cut == [Piece { wood: :maple, foot: Point.at(0, 0) }]
   expect layout.whole.is_empty()
 }
 

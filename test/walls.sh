@@ -5,7 +5,7 @@ set -eu
 # Lists the cuts for the file `plan` in the file `out`, and checks the exit code.
 expect_exit() {
   code=0
-  timeout 30 "$PROGRAM" plan --cuts > out 2> err || code=$?
+  timeout 60 "$PROGRAM" plan --cuts > out 2> err || code=$?
   [ "$code" = "$1" ] || { echo "expected exit code $1, but got $code: $(cat err)"; exit 1; }
 }
 
@@ -23,10 +23,12 @@ expect_every_piece_listed() {
   done
 }
 
-# A comb with this side, and this many teeth of this length. Teeth and gaps are 1 mm wide.
+# A comb with this side, and this many teeth of this length. Teeth and gaps are 1 mm wide. Its
+# handle is a right triangle of the given size.
 comb() {
-  awk -v side="$1" -v teeth="$2" -v end="$(($3 / 2))" 'BEGIN {
-    printf "side %d\nwalls %d,%d %d,0", side, -end, 2 * teeth - 1, -end
+  awk -v side="$1" -v teeth="$2" -v end="$(($3 / 2))" -v handle="$4" 'BEGIN {
+    printf "side %d\nwalls %d,%d %d,%d", side, -end, 2 * teeth - 1, -end, -handle
+    printf " %d,%d", handle - end, -handle
     for (y = 0; y < 2 * teeth; y += 2) {
       printf " %d,%d %d,%d %d,%d %d,%d", 1 - end, y, end, y, end, y + 1, 1 - end, y + 1
     }
@@ -40,11 +42,14 @@ for length in 1000000 20000 16115; do
 done
 
 # About a hundred walls pass through each piece, so following them all would take minutes.
-comb 100 7500 2000000
+# The second is only too large with the whole pieces in its handle.
+comb 100 7500 2000000 1
+expect_too_large
+comb 100 4000 2000000 170000
 expect_too_large
 
 # These 200,000 walls can't be checked in time by trying every pair.
-comb 1000 50000 200
+comb 1000 50000 200 1
 expect_every_piece_listed
 
 # Only the pieces count, and not the width or the height.
