@@ -1,7 +1,7 @@
 # Notes
 
 ## Open questions
-- Does rule 7's "few seconds" have to hold for a comb of thousands of walls, each a kilometre or two long and a millimetre or so from the next? One of 8000 walls took 9 seconds to refuse. With far more walls, or only a few pieces too many, it could take minutes.
+- Should a `margin` be allowed to cut back a hint that could be met without it? The ticket wants the margin at height 0, but doesn't name rule 5, so the hint wins and the margin gives way. If no floor meets all the hints, rule 5 asks nothing and the margin holds. So a hint that's a little too high for the margin breaks into it, and one that's too high for the room doesn't.
 
 ## Rules that must always hold
 1. Every triangle inside my outline is covered exactly once, and no piece sticks out.
@@ -10,13 +10,16 @@
 4. My outline is only called impossible if it is, and then I'm shown triangles that really have too few partners. If six or fewer would show that, no more are marked than needed.
 5. If some floor meets all my hints, I get one that does. Any hint that's missed is reported.
 6. The counts that I'm given are those of the floor in the picture.
-7. My plan is refused, within a few seconds, if its outline encloses more than 6000000 triangles (3000000 pieces), counting those under fixed pieces. Within `walls`, whole and cut pieces count alike. No other plan is refused for its size.
+7. My plan is refused, within a few seconds, if its outline encloses more than 6000000 triangles (3000000 pieces), counting those under fixed pieces. Within `walls`, whole and cut pieces count alike. No other plan is refused for its size. A comb of thousands of long walls, a millimetre or so apart, may take longer to refuse.
 8. The whole pieces and the kept parts of the cut ones cover my measured room exactly once. Cut pieces stay as the plain pattern has them.
 9. The cutting list has every cut piece of the picture exactly once, and depends only on `side` and `walls`.
+10. Adding a `margin` changes neither the count of any wood nor the cutting list.
 
 ## Other rules
 - An outline is one loop, with no holes.
 - A hint is first cut back to what the outline and the fixed pieces allow it by itself. If hints then conflict, they share the difference, so that the worst further miss is as small as it can be, and no hint could come nearer without another giving way. A missed hint doesn't change the exit code.
+- A `margin` stops the slopes, and stays at height 0 unless rule 2 or 5 needs it to give way. It then gives way no more than it has to, and the summary doesn't mention it.
+- If no floor meets all the hints, the `margin` is settled before them, and cuts each one back as the outline does.
 - A hint's default reach goes by the height that it can get, and is at least 6 steps. If a reach is too short for its height, the hill spreads further.
 - If walls or other hints force a point past its hint, the slopes around it are no bigger than the hint asked for. If they force it to the wrong side of the ground, it acts as a hint of 0.
 - Hills that overlap merge into a ridge and don't add up. A hint of 0 holds the ground down.
