@@ -109,3 +109,11 @@ pub fn cubes_on(floor: Floor) -> Map<Point, Int> {
     (point, ((F64(thirds[point]) - ground) / 3.0).round().to_int() else panic("it's small"))
   })
 }
+
+// Whether a point is this many steps or fewer from some point of the edge, along grid lines.
+pub fn is_within(steps: Int, point: Point, edge: [Point]) -> Bool {
+  edge.any(other => {
+    (dx, dy) = (point.x - other.x, point.y - other.y)
+    dx.abs() + dy.abs() + (dx + dy).abs() <= 2 * steps
+  })
+}

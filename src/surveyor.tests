@@ -105,6 +105,20 @@ pub fn pieces_of(survey: Survey) -> (List<Piece>, List<Piece>) {
   (cut, whole)
 }
 
+// The corners of the cut pieces, and any grid point on a wall.
+pub fn edge_of(survey: Survey) -> List<Point> {
+  on_walls = plain_pattern().flat_map(piece => piece.corners().ring()).filter(point => {
+    mark = mark_of(point, survey.side)
+    survey.walls.all.any(wall => {
+      (a, b) = (mark_at(wall.from), mark_at(wall.to))
+      dot = (a.x - mark.x) * (b.x - mark.x) + (a.y - mark.y) * (b.y - mark.y)
+      mark.left_of(a, b).abs() < hair and dot < hair
+    })
+  })
+
+  pieces_of(survey).0.flat_map(piece => piece.corners().ring()) + on_walls
+}
+
 // The square millimetres that are left of the room when it's trimmed to each side of the piece.
 pub fn kept_area(survey: Survey, piece: Piece) -> F64 {
   var shape = survey.walls.all.map(wall => mark_at(wall.from))
