@@ -11,6 +11,18 @@ import ./site { Site }
 // A height in cubes, which needn't be whole or possible.
 pub data Wish { point: Point, cubes: F64 }
 
+// The whole cubes to add to a height, to come nearest to the wish.
+fn Wish.lift_from(self, height: Int) -> F64 {
+  (@cubes - F64(height) / F64(thirds_per_cube) + 0.5).floor()
+}
+
+// The wish as `fit` would round it, starting from this floor. A wish that's midway between two
+// heights goes by a float's last digit, so it may round the other way from another floor.
+pub fn Wish.rounded(self, from: Relief) -> Wish {
+  height = from.height(@point)
+  Wish { ..self, cubes: F64(height) / F64(thirds_per_cube) + @lift_from(height) }
+}
+
 // Returns the heights of another floor of the site, which agrees with `from` at the `kept` points.
 //
 // Each wish is first cut back to what it could get by itself. If the wishes then conflict, the
@@ -25,8 +37,8 @@ pub fn fit(site: Site, from: Relief, kept: [Point], wishes: [Wish]) -> Relief {
 
   targets = anchors + wishes.map(wish => {
     index = from.index(wish.point)
-    wanted = wish.cubes - F64(from.heights[index]) / F64(thirds_per_cube)
-    Lift { index, cubes: (wanted + 0.5).floor().to_int_clamped(least[index], most[index]) }
+    wanted = wish.lift_from(from.heights[index])
+    Lift { index, cubes: wanted.to_int_clamped(least[index], most[index]) }
   })
 
   under = slack.highest_under(targets)

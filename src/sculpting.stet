@@ -3,6 +3,7 @@ import ./fitting { Wish, fit }
 import ./floor { Floor }
 import ./grid { Direction, Point, Wood }
 import ./landscape { Hint, height_at }
+import ./margin { margin_of }
 import ./relief { Relief, thirds_per_cube }
 import ./site { Site }
 
@@ -13,25 +14,58 @@ pub fn Flips.total(self) -> Int { @added + @removed }
 pub data Sculpture { floor: Floor, flips: Flips }
 
 // Lays the plain pattern where `paired` was, and flips it into the landscape. Each hint has to be
-// at a point of the floor.
-pub fn sculpt(paired: Floor, hints: [Hint], flip_limit: Int? = none) -> Sculpture {
+// at a point of the floor. `margin` is in steps.
+pub fn sculpt(
+  paired: Floor,
+  hints: [Hint],
+  flip_limit: Int? = none,
+  margin: Size? = none,
+) -> Sculpture {
   claim identical(result.floor.site, paired.site)
 
   site = paired.site
-  goal = goal_for(site, Relief.of(paired), hints)
+  goal = goal_for(site, Relief.of(paired), hints, margin)
   var floor = starting_heights(site, goal).floor(site) else panic("fitted heights make a floor")
   flips = flip_toward(edit floor, goal, flip_limit)
   Sculpture { floor, flips }
 }
 
-// The hints are settled first and then held, so that the slopes between them can't pull one away.
-fn goal_for(site: Site, from: Relief, hints: [Hint]) -> Relief {
-  summits =
-    fit(site, from, [], hints.map(hint => Wish { point: hint.point, cubes: F64(hint.cubes) }))
-  settled = hints.map(hint => hint.cut_back(summits.cubes(hint.point)))
-  slopes = from.points.map(point => Wish { point, cubes: height_at(settled, point) })
-  fit(site, summits, hints.map(hint => hint.point), slopes)
+// The hints and the margin are settled first and then held, so that the slopes between them can't
+// pull one away.
+fn goal_for(site: Site, from: Relief, hints: [Hint], margin: Size?) -> Relief {
+  summits = fit(site, from, [], wishes_of(hints))
+  steps = margin else return fit(site, summits, points_of(hints), slopes_around(summits, hints))
+
+  frame = margin_of(from.points, site.border.rim(), steps)
+  framed = with_frame(site, summits, hints, frame)
+
+  // The slopes are rounded as they would be with no margin, so that they keep their shape.
+  slopes = slopes_around(framed, hints).map(wish => wish.rounded(summits))
+  fit(site, framed, points_of(hints) + frame, slopes)
 }
+
+// If some floor meets all the hints, the user has to get one, so the frame is only as level as they
+// allow. Otherwise it comes first, and cuts them back.
+fn with_frame(site: Site, summits: Relief, hints: [Hint], frame: [Point]) -> Relief {
+  if hints.all(hint => summits.cubes(hint.point) == hint.cubes) {
+    fit(site, summits, points_of(hints), ground_at(frame))
+  } else {
+    fit(site, fit(site, summits, [], ground_at(frame)), frame, wishes_of(hints))
+  }
+}
+
+fn slopes_around(summits: Relief, hints: [Hint]) -> List<Wish> {
+  settled = hints.map(hint => hint.cut_back(summits.cubes(hint.point)))
+  summits.points.map(point => Wish { point, cubes: height_at(settled, point) })
+}
+
+fn points_of(hints: [Hint]) -> List<Point> { hints.map(hint => hint.point) }
+
+fn wishes_of(hints: [Hint]) -> List<Wish> {
+  hints.map(hint => Wish { point: hint.point, cubes: F64(hint.cubes) })
+}
+
+fn ground_at(points: [Point]) -> List<Wish> { points.map(point => Wish { point, cubes: 0.0 }) }
 
 // No flip can change the height of a fixed piece, and one that stayed on the ground would leave a
 // pit in a hill. So the floor starts as plain as it can be with those already at their final

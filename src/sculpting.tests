@@ -1,9 +1,9 @@
 import random
 import ./grid { Piece }
-import ./model { all_floors, cubes_on, moves_with }
+import ./model { all_floors, cubes_on, is_within, moves_with }
 import ./outline { Outline }
 import ./samples { Kind, any_floor, fillable, hexagon, patch, random_floor, stirred, walled }
-import ./surveyor { cubes_above_plain, measured, pieces_of, random_room }
+import ./surveyor { cubes_above_plain, edge_of, measured, pieces_of, random_room }
 
 fn room(across: Size, rows: Size) -> Floor { any_floor(Site.new(Outline.room(across, rows))) }
 
@@ -255,4 +255,117 @@ test "wings that are only joined by cut pieces each get their own hollow" {
   hints = [-3, 3].map(column => Hint { point: Point.at(column, 1), cubes: -1 })
   floor = sculpt(any_floor(walled(measured(100, lower[..] + upper))), hints).floor
   expect hints.all(hint => cubes_above_plain(floor.pieces())[hint.point] == -1)
+}
+
+test "a margin that's clear of a hill or a hollow doesn't change its shape" {
+  set_time_limit(120s)
+  (paired, point) = (room(16, 19), Point.at(16, each(13, 14, 15)))
+  hints = [Hint { point, cubes: each(-2, -1, 1, 2), reach: each(6, 9) }]
+  unframed = sculpt(paired, hints).floor
+  expect sculpt(paired, hints, margin: each(1, 3)).floor.loose == unframed.loose
+}
+
+// The points of a floor that the model puts in its margin.
+fn frame_of(floor: Floor, steps: Int) -> List<Point> {
+  edge = match floor.site.border {
+    :outline(outline) => outline.points
+    :walls(survey, _) => edge_of(survey)
+  }
+
+  Relief.of(floor).points.keys().filter(point => is_within(steps, point, edge))
+}
+
+test "a wide slope is cut back just as far as the margin needs" {
+  (paired, steps, cubes) = (room(12, 13), each(1, 2, 4), each(-1, 1))
+  hints = [Hint { point: Point.at(12, 10), cubes, reach: 1_000_000 }]
+
+  // Anything that could only move by taking the margin along stays on the ground.
+  (plain, frame) = (sculpt(paired, []).floor, frame_of(paired, steps))
+  var held = Set<Point>()
+  for point in frame { held.add_all(moves_with(plain, point, is_rising: cubes < 0)) }
+  for point, reached in cubes_on(sculpt(paired, hints, margin: steps).floor) {
+    expect reached == if held.has(point) { 0 } else { cubes }
+  }
+}
+
+test "a hint that can be met is met, and the margin gives way no more than it has to" {
+  (paired, cubes) = (room(12, 13), each(-2, 2))
+  (point, steps) =
+    each((Point.at(12, 10), 7), (Point.at(8, 10), 9), (Point.at(12, 10), 1_000_000_000))
+  reached = cubes_on(sculpt(paired, [Hint { point, cubes, reach: 99 }], margin: steps).floor)
+  steepest = cubes_on(sculpt(paired, [Hint { point, cubes, reach: 1 }]).floor)
+  frame = frame_of(paired, steps)
+  expect reached[point] == cubes and frame.any(other => reached[other] != 0)
+  expect frame.all(other => reached[other] == steepest[other])
+}
+
+test "a hint that no floor meets is cut back for the margin, and has the slopes that it gets" {
+  (paired, point) = (room(20, 16), Point.at(20, 12))
+  asked = sculpt(paired, [Hint { point, cubes: 1000 }], margin: 4).floor
+  reached = cubes_on(asked)
+  expect reached[point] == 2 and frame_of(paired, 4).all(other => reached[other] == 0)
+  expect asked.loose == sculpt(paired, [Hint { point, cubes: 2 }], margin: 4).floor.loose
+}
+
+fn any_room(is_measured: Bool, seed: Int) -> Site {
+  var rng = random.new(seed)
+  if is_measured { return walled(random_room(seed)) }
+  Site.new(Outline.room(rng.between(1, 9), rng.between(1, 9)))
+}
+
+test "a margin costs no hint of a real floor, no fixed piece and no wood" (
+  is_measured: Bool,
+  seed: Int,
+) {
+  set_time_limit(120s)
+  var site = any_room(is_measured, seed), rng = random.new(seed)
+  witness = stirred(site, seed)
+  possible = Relief.of(witness)
+  for piece in rng.sample(witness.loose.keys(), rng.below(4)) { site.fix(piece) }
+  hints = rng.sample(possible.points.keys(), rng.below(12)).map(point => {
+    Hint { point, cubes: possible.cubes(point), reach: rng.between(1, 20) }
+  })
+
+  floor = sculpt(any_floor(site), hints, margin: rng.between(1, 6)).floor
+  reached = Relief.of(floor)
+  expect hints.all(hint => reached.cubes(hint.point) == hint.cubes)
+  expect site.fixed.all(piece => floor.pieces().has(piece))
+  expect Wood.all.all(wood => floor.count(wood) == witness.count(wood))
+  expect sculpt(any_floor(site), [], margin: rng.between(1, 6)).flips == Flips {}
+}
+
+test "if the hints can't all be met, the margin is level after any number of flips" (
+  is_measured: Bool,
+  seed: Int,
+  flip_limit: u8?,
+) {
+  set_time_limit(120s)
+  var rng = random.new(seed)
+  (paired, steps) = (any_floor(any_room(is_measured, seed)), rng.between(1, 4))
+  var hints = rng.sample(Relief.of(paired).points.keys(), rng.between(1, 9)).map(point => {
+    Hint { point, cubes: rng.between(-2, 2), reach: [none, 1, 99][rng.below(3)] }
+  })
+
+  hints[0].cubes = [-99, 99][rng.below(2)]
+  reached = Relief.of(sculpt(paired, hints, flip_limit.map(limit => Int(limit)), steps).floor)
+  expect frame_of(paired, steps).all(point => reached.cubes(point) == 0)
+}
+
+test "no floor with the same hints and fixed pieces has a plainer margin" (seed: Int) {
+  set_time_limit(120s)
+  var site = Site.new(Outline.room(3, 3)), rng = random.new(seed)
+  witness = stirred(site, seed)
+  for piece in rng.sample(witness.pieces(), rng.below(3)) { site.fix(piece) }
+  possible = cubes_on(witness)
+  hints = rng.sample(possible.keys(), rng.below(9))
+    .map(point => { Hint { point, cubes: possible[point], reach: 99 } })
+
+  steps = rng.between(1, 3)
+  frame = frame_of(witness, steps)
+  reached = cubes_on(sculpt(any_floor(site), hints, margin: steps).floor)
+  for rival in all_floors(site).map(cubes_on) {
+    if worst_miss(rival, hints) > 0 { continue }
+    expect frame.any(point => rival[point].abs() > reached[point].abs())
+      or frame.all(point => rival[point].abs() == reached[point].abs())
+  }
 }
