@@ -128,13 +128,14 @@ fn run(options: Options) {
     last read_plan returned given and identical(drawn.site, given.site)
   }
 
-  // It was shaped by all the plan's hints, for as many flips as the user allowed.
+  // It was shaped by all the plan's hints and its margin, for as many flips as the user allowed.
   claim before parquet.draw(drawn, _) {
-    last sculpt(_, wanted, limit) returned shaped
+    last sculpt(_, wanted, limit, steps) returned shaped
       and identical(drawn, shaped.floor)
       and limit == options.flips
       and last read_plan returned given
       and wanted == given.hints
+      and steps == given.margin
   }
 
   // The summary is of that same floor, and of all the plan's hints.
@@ -147,11 +148,12 @@ fn run(options: Options) {
 
   // With a cutting list, it's of the floor that would have been drawn.
   claim before summary(summarized, _) {
-    last sculpt(_, wanted, limit) returned shaped
+    last sculpt(_, wanted, limit, steps) returned shaped
       and identical(summarized, shaped)
       and limit == options.flips
       and last read_plan returned given
       and wanted == given.hints
+      and steps == given.margin
       and identical(summarized.floor.site, given.site)
   }
 
@@ -183,11 +185,11 @@ fn run(options: Options) {
     }
   }
 
-  Plan { site, hints } = read_plan(options)
+  Plan { site, hints, margin } = read_plan(options)
   to_list: Survey? = if options.cuts { survey_of(site) } else { none }
   match pair(site) {
     :filled(paired) => {
-      sculpture = sculpt(paired, hints, options.flips)
+      sculpture = sculpt(paired, hints, options.flips, margin)
       if to_list is some(survey) {
         write_product(options, cutting.list(survey))
       } else {

@@ -7,7 +7,8 @@ import ./stretch { Side, max_side, min_side }
 import ./survey { Survey }
 import ./walls { Corner, Walls, max_millimetres }
 
-pub data Plan { site: Site, hints: List<Hint> }
+// `margin` is in steps.
+pub data Plan { site: Site, hints: List<Hint>, margin: Size? }
 
 // `line` is none if no one line is at fault.
 pub data Mistake { line: Int?, message: Text }
@@ -26,6 +27,7 @@ table Keyword | form: Str {
   hint        | "hint COLUMN,ROW CUBES [reach STEPS]"
   side        | "side MILLIMETRES"
   walls       | "walls X,Y X,Y X,Y..."
+  margin      | "margin STEPS"
 }
 
 type Shape =
@@ -38,6 +40,7 @@ type Shape =
 type Draft {
   shape: Shape? = none,
   side: Side? = none,
+  margin: Size? = none,
   fixed: List<(Int, Piece)> = [],
   hints: List<(Int, Hint)> = [],
 }
@@ -51,6 +54,10 @@ pub fn parse(text: Str) -> Plan {
     draft.add(index + 1, line.cut('#').0.words().list()) catch slip {
       fail Mistake { line: index + 1, message: slip.message }
     }
+  }
+
+  if draft.margin is not none and draft.shape is some(:walked(_, _)) {
+    fail Mistake { line: none, message: "`margin` needs `room` or `walls`" }
   }
 
   var site = draft.site() catch Flaw(flaw) { fail Mistake { line: none, message: "{flaw}" } }
@@ -69,7 +76,7 @@ pub fn parse(text: Str) -> Plan {
     }
   }
 
-  Plan { site, hints: draft.hints.map(entry => entry.1) }
+  Plan { site, hints: draft.hints.map(entry => entry.1), margin: draft.margin }
 }
 
 fn Draft.add(edit self, line: Int, words: [Str]) {
@@ -88,6 +95,10 @@ fn Draft.add(edit self, line: Int, words: [Str]) {
       @side = parse_number(length, min_side, max_side)
     }
     (:walls, [_, _, _, ..]) => @begin(:measured(parse_walls(words[1..])))
+    (:margin, [steps]) => {
+      if @margin is not none { fail Slip { message: "the plan already has a `margin`" } }
+      @margin = parse_count(steps)
+    }
     (:fix, [wood, foot]) => {
       @fixed.push((line, Piece { wood: parse_wood(wood), foot: parse_point(foot) }))
     }

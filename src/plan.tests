@@ -97,6 +97,25 @@ test "a hint may be on a wall, but not on a corner that's sawn off" {
   expect complaint("side 100\n{box}\nhint 5,1 1") == "line 3: this hint is outside the outline"
 }
 
+test "a `margin` comes once, anywhere, with `room` or `walls`" {
+  (outline, steps) = (each("room 1 1", "side 100\n{box}"), each(1, 1_000_000_000))
+  expect parse(outline).margin is none
+  expect parse("margin {steps}\n{outline}").margin == steps
+  expect parse("{outline}\nmargin {steps}").margin == steps
+}
+
+test "each mistake in a `margin` is explained" {
+  for steps in ["0", "-1", "1000000001", "1.5", "wide"] {
+    expect complaint("room 1 1\nmargin {steps}")
+      == "line 2: expected a whole number from 1 to 1000000000, but found \"{steps}\""
+  }
+
+  expect complaint(each("margin", "margin 1 2")) == "line 1: expected `margin STEPS`"
+  expect complaint("margin 1\nmargin 2") == "line 2: the plan already has a `margin`"
+  expect complaint("margin 1\nstart 0,0\nwalk 1 n se sw") == "`margin` needs `room` or `walls`"
+  expect complaint("margin 1").starts_with("there's no outline")
+}
+
 test "the largest numbers don't overflow" {
   far = "start 1000000000,-1000000000\nwalk 1 n se sw"
   expect complaint(far) == "accepted"
