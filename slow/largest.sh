@@ -1,5 +1,5 @@
 #!/bin/sh
-# Lays the largest floors that are allowed, which takes over a minute and about 3 GB.
+# Lays the largest floors that are allowed, which takes a few minutes and about 3 GB.
 # Run it as `PROGRAM=tmp/tumble slow/largest.sh`.
 set -eu
 
@@ -15,3 +15,6 @@ printf 'start 0,0\nwalk 3000000 ne\nwalk 1 n\nwalk 3000000 sw\nwalk 1 s\n' | exp
 
 printf 'side 10\nwalls 0,0 16105,0 16105,16105 0,16105\n' |
   expect_walnut '999750 (997353 whole, 2397 cut)'
+
+# A margin takes the most work if it covers the floor, and has to cut back a hint.
+printf 'room 1000 1000\nmargin 1000000000\nhint 1000,700 9999\n' | expect_walnut 1000000
