@@ -28,6 +28,7 @@ Without `-o` the picture is printed, and a plan named `-` is read from standard 
 | `side MILLIMETRES` | The length of a piece's side, from 10 to 1000. It comes with `walls`, and only then. |
 | `hint COLUMN,ROW CUBES [reach STEPS]` | Asks for this many cubes on top of the plain pattern at a point, or for a hollow if it's negative. The reach is the hill's radius, by default 6 steps for each cube. |
 | `fix WOOD COLUMN,ROW` | Fixes a piece by its lowest corner. `maple` is a cube's top, `cherry` its left face and `walnut` its right face. |
+| `margin STEPS` | Leaves a frame of plain cubes along the edge, from 1 to 1000000000 steps wide. It may come once, with `room` or `walls`. |
 
 Columns count to the right and rows upward, and odd columns sit half a step higher. A floor can only be so steep: allow at least three steps of distance for each cube of height. A hint that can't be met is approached, and reported.
 
@@ -37,9 +38,17 @@ If no floor fits, as with `tmp/tumble examples/impossible.plan -o tmp/why.svg`, 
 
 The exit code is 0 for a floor, 1 if none fits, 2 for a bad plan or option, and 3 if the picture or the list couldn't be written.
 
-The largest floor is 3000000 pieces, including the fixed and cut ones, so `room 1000 1000` is just allowed. An outline that encloses more than their 6000000 triangles is refused as a bad plan, whatever its shape.
+The largest floor is 3000000 pieces, including the fixed and cut ones, so `room 1000 1000` is just allowed. An outline that encloses more than their 6000000 triangles is refused as a bad plan, whatever its shape. That takes a few seconds at most, except that a comb of thousands of long walls, a millimetre or so apart, may take longer, even minutes.
 
-A floor of 30000 pieces takes a fraction of a second, and the largest takes up to a minute and 2 to 3 GB. It takes longer with thousands of hints or fixed pieces, or with a hill as wide as the floor, since each cube is a flip. It also takes longer if dozens of walls pass through each piece, since each cut is found separately.
+A floor of 30000 pieces takes a fraction of a second, and the largest takes up to a minute and 2 to 3 GB, and a little longer with a `margin`. It takes longer with thousands of hints or fixed pieces, or with a hill as wide as the floor, since each cube is a flip. It also takes longer if dozens of walls pass through each piece, since each cut is found separately.
+
+## Margins
+
+With `margin 3`, every grid point that's three steps or fewer from the edge, along grid lines, is left at height 0. A `room`'s edge is the grid points on its outline. Within `walls`, it's the corners of the cut pieces and any grid point on a wall. The margin may take in the whole floor.
+
+Slopes stop at the margin, whatever their reach. Further in they keep their shape, and are cut back for the margin as they are for the edge. The counts of wood and the cutting list don't change, and `--guide` doesn't mark it.
+
+If some floor meets all your hints, you still get one that does. So the margin gives way to a hint that's in it, or too high or deep to level out before it, but no more than it has to. Lower that hint or move it inward to get the whole frame. If no floor meets all the hints, the margin holds, and they're cut back for it and reported. It always gives way to a fixed piece that's out of the plain pattern.
 
 ## Measured rooms
 
@@ -60,7 +69,7 @@ The list depends only on `side` and `walls`, so you can saw before the hills are
 - A `room` is refused for its size just when its cubes make more than 3000000 pieces. A `walk` is only accepted if its measured area is within the limit, and only called too large if it's over. Measuring that area, and that a walk's limit is the same as a room's, are only tested.
 - A measured room is only accepted if the whole and cut pieces that were found are within the limit. That no smaller one is refused is only tested.
 - A flip leaves every triangle covered exactly once with nothing sticking out, and doesn't move a fixed or cut piece or change the count of any wood. If its three pieces are loose and lie the right way, it turns them and no others.
-- The floor that's drawn has the plan's outline and fixed pieces, and the code that shaped it was given all the plan's hints. Reading the plan, finding the triangles inside its outline, and the shaping itself are only tested.
+- The floor that's drawn has the plan's outline and fixed pieces, and the code that shaped it was given all the plan's hints and its margin. Reading the plan, finding the triangles inside its outline, and the shaping itself are only tested.
 - A measured room's floor has every cut piece that was found, and its other pieces cover just the triangles of the whole ones that were found. Finding them is only tested.
 - The cutting list is made from nothing but the plan's `side` and `walls`, and is only written if a floor fits. Each piece that it finds a cut for is gathered into exactly one line. That those are the picture's cut pieces, and the line's wording, are only tested.
 - The summary gives each wood the number of its pieces in that same floor, and how many of them are cut. The counts in the picture's legend are only tested.
@@ -82,5 +91,6 @@ None of this proves that a run finishes, or that it has enough memory.
 - The heights, which are compared with a second way of measuring them.
 - That the hints are all met if any floor meets them, and are otherwise missed by as little as NOTES.md says. On small sites, the finished floor is compared with every possible tiling.
 - The shape of the hills between the hints, and that no flip takes a point above both the ground and the highest hint, or below both the ground and the lowest.
+- Which points are in a margin, which is compared with a slow model. That it's at height 0, or gives way no more than it has to, and that it changes no wood's count.
 - That a plan which is too large is refused quickly, and that the largest floors are laid. The second is in slow/largest.sh, which has to be run by hand.
 - The exit codes, that a picture is saved whole or not at all, and that `-o` doesn't overwrite the plan.
