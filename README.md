@@ -65,22 +65,24 @@ The list depends only on `side` and `walls`, so you can saw before the hills are
 
 ## How far it can be trusted
 
-**Proved,** from the plan as it was read to the floor that's handed to the drawing code
-- A `room` is refused for its size just when its cubes make more than 3000000 pieces. A `walk` is only accepted if its measured area is within the limit, and only called too large if it's over. Measuring that area, and that a walk's limit is the same as a room's, are only tested.
-- A measured room is only accepted if the whole and cut pieces that were found are within the limit. That no smaller one is refused is only tested.
-- A flip leaves every triangle covered exactly once with nothing sticking out, and doesn't move a fixed or cut piece or change the count of any wood. If its three pieces are loose and lie the right way, it turns them and no others.
-- The floor that's drawn has the plan's outline and fixed pieces, and the code that shaped it was given all the plan's hints and its margin. Reading the plan, finding the triangles inside its outline, and the shaping itself are only tested.
-- A measured room's floor has every cut piece that was found, and its other pieces cover just the triangles of the whole ones that were found. Finding them is only tested.
-- The cutting list is made from nothing but the plan's `side` and `walls`, and is only written if a floor fits. Each piece that it finds a cut for is gathered into exactly one line. That those are the picture's cut pieces, and the line's wording, are only tested.
-- The summary gives each wood the number of its pieces in that same floor, and how many of them are cut. The counts in the picture's legend are only tested.
-- The summary has a line for each hint that this floor misses, and for no other. Measuring the floor's heights, and the wording of that line, are only tested.
-- The page has room for the whole outline, above the legend. That the pieces are then drawn in their places, and that `walls` are on the page, is only tested.
+**Proved**
+
+The proofs begin once the plan has been read, and its triangles and its whole and cut pieces have been found. They end where the floor is handed over to be drawn. The steps before and after are only tested.
+- A `room` is refused for its size just when it has more than 3000000 pieces.
+- No `walk` or measured room is accepted if the size that's worked out for it is over the limit, and no smaller `walk` is called too large. It's only tested that this size is right, that their limit is also 3000000, and that no smaller measured room is refused.
+- A flip leaves every triangle covered exactly once, with nothing sticking out. It never moves a fixed or cut piece, or changes the count of any wood. It turns its three pieces whenever they're free to turn, and moves no others.
+- The floor that's drawn has your outline and your fixed pieces. In a measured room it also has every cut piece, and the other pieces fill just the space of the whole ones.
+- All your hints, and your margin, reach the code that shapes the floor. That the floor then follows them is only tested.
+- The summary gives the number of pieces of each wood in the floor that's drawn, and how many of them are cut. The counts in the picture's legend are only tested.
+- The summary has a line for each hint that the floor misses, and for no other. Measuring the floor's heights, and the wording of that line, are only tested.
+- The cutting list is made from nothing but `side` and `walls`, and is only written if a floor fits. Grouping the pieces that are sawn alike loses and repeats none. It's only tested that they're the picture's cut pieces, and that each group is then printed, with the right number and cuts.
+- The page size that's worked out has room for the whole outline, above the legend. It's only tested that the picture gets that size, and that `walls` fit on it.
 
 None of this proves that a run finishes, or that it has enough memory.
 
 **Checked on every run,** by checks that are proved to be enough. If a search went wrong, the program would stop and draw nothing.
 - Before the first flip, the floor covers every triangle exactly once, and has all the fixed and cut pieces.
-- When a plan is called impossible, the stranded triangles really have too few partners, the partners that are listed are exactly theirs, and no floor at all could fill it. Marking them in the picture is only tested.
+- When a plan is called impossible, no floor at all could fill it. The triangles that are blamed really have too few partners, and the partners that are counted are exactly theirs. Marking them red and blue in the picture is only tested.
 
 **Only tested**
 - Reading the plan, and finding the triangles inside its outline.
