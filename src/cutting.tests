@@ -50,6 +50,47 @@ test "each wall gives one cut, even in a line with the last, or around a tiny ro
     == "1 maple cut 0,500 to 1,500 and 0,501 to 0,500 and 1,500 to 2,500 and 2,500 to 0,501 at 0,0\n"
 }
 
+test "a very short cut says what to keep, and only shares a line with those that agree" {
+  lower = [(0, 0), (433, 0), (433, 600), (900, 600)]
+  upper = [(900, 1200), (433, 1200), (433, 900), (0, 900)]
+  expect list(measured(100, lower[..] + upper)) == """
+    4 maple cut 0,100 to 0,0 at 0,0 0,3 0,6 5,10
+    2 maple cut 87,50 to 87,50 keep west at 4,0 4,3
+    1 maple cut 87,50 to 87,50 keep east at 4,9
+    2 maple cut 0,0 to 0,100 at 5,1 5,4
+    2 maple cut 34,20 to 34,80 at 10,6 10,9
+    2 maple cut -53,30 to -53,70 at 11,7 11,10
+    5 cherry cut -87,100 to 0,100 at 2,-1 4,-1 6,5 8,5 10,5
+    5 cherry cut 0,100 to -87,100 at 2,8 4,8 6,11 8,11 10,11
+    2 cherry cut 0,0 to 0,100 at 5,0 5,3
+    1 cherry cut 0,100 to 0,0 at 5,9
+    2 cherry cut -53,30 to -53,130 at 11,6 11,9
+    4 walnut cut 0,100 to 87,100 at 0,-1 2,-1 6,5 8,5
+    4 walnut cut 87,100 to 0,100 at 0,8 2,8 6,11 8,11
+    1 walnut cut 0,100 to 87,100 and 87,100 to 87,150 at 4,-1
+    1 walnut cut 87,50 to 87,150 at 4,2
+    1 walnut cut 87,50 to 87,100 and 87,100 to 87,100 keep north at 4,5
+    1 walnut cut 87,100 to 0,100 and 87,150 to 87,100 at 4,8
+    1 walnut cut 87,100 to 87,50 and 87,100 to 87,100 keep south at 4,11
+    1 walnut cut 0,100 to 34,100 and 34,100 to 34,120 at 10,5
+    1 walnut cut 34,20 to 34,120 at 10,8
+    1 walnut cut 34,20 to 34,100 and 34,100 to 0,100 at 10,11
+
+    """
+}
+
+test "a very short cut by a slanted wall names a corner of the compass" {
+  expect list(measured(100, [(164, 23), (66, 144), (255, 202), (257, 53)])) == """
+    1 maple cut 1,1 to 0,0 keep southeast at 1,1
+    1 maple cut -49,72 to -9,23 and -9,23 to 82,53 at 2,0
+    1 maple cut -5,52 to -60,35 and -4,2 to -5,52 at 3,1
+    1 cherry cut -21,94 to 0,69 and 0,100 to -21,94 at 1,0
+    1 cherry cut -60,135 to -87,127 and -4,3 to -3,3 keep northwest and -3,3 to -4,102 at 3,0
+    1 walnut cut 0,69 to 38,22 and 87,127 to 1,101 at 1,0
+
+    """
+}
+
 test "a wall that all but follows a side is measured exactly" {
   (wall, top) = (
     Wall { from: Corner { x: -716035, y: -413403 }, to: Corner { x: 716035, y: 413403 } },
