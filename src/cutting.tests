@@ -1,5 +1,5 @@
 import ./grid { Point }
-import ./surveyor { listed_cuts, measured, pieces_of, random_room }
+import ./surveyor { listed_cuts, mark_of, measured, pieces_of, random_room, saw_line }
 import ./walls { Corner }
 
 test "pieces that are sawn alike share a line, whichever way round the walls go" {
@@ -118,4 +118,47 @@ test "the list has each cut piece once, with the cuts that a second way of measu
   }
 
   expect list(survey) == expected
+}
+
+// One of the list's cuts as a sawyer reads it. `kept` points from it into the wood to keep.
+type Reading { ends: List<Int>, kept: (Int, Int) }
+
+fn read_cut(text: Str) -> Reading {
+  ends = text.split_in(ascii_set(" ,")).filter_map(word => word.to_int())
+  if text.cut_text(" keep ").1 is some(way) {
+    east = Int(way.ends_with("east")) - Int(way.ends_with("west"))
+    north = Int(way.starts_with("north")) - Int(way.starts_with("south"))
+    return Reading { ends, kept: (east, north) }
+  }
+
+  // Rounding can put the ends a millimetre apart by itself, so that much shows no direction.
+  (dx, dy) = (ends[2] - ends[0], ends[3] - ends[1])
+  Reading { ends, kept: if max(dx.abs(), dy.abs()) > 1 { (-dy, dx) } else { (0, 0) } }
+}
+
+fn read_cuts(listed: Str, piece: Piece) -> List<Reading> {
+  for line in listed.lines() {
+    (_, some(rest)) = line.cut_text(" {piece.wood} cut ") else continue
+    (cuts, some(feet)) = rest.cut_text(" at ") else panic("a line names its pieces")
+    if feet.words().has("{piece.foot}") { return cuts.split_text(" and ").map(read_cut) }
+  }
+
+  panic("the piece isn't listed")
+}
+
+test "every cut tells me to keep the side that's in the room" (seed: Int) {
+  survey = random_room(seed)
+  listed = list(survey)
+  for piece in pieces_of(survey).0 {
+    (foot, cuts) = (mark_of(piece.foot, survey.side), read_cuts(listed, piece))
+    for wall in survey.walls.all {
+      (from, to) = saw_line(wall, piece, survey.side) else continue
+      exact = [from.x - foot.x, from.y - foot.y, to.x - foot.x, to.y - foot.y]
+      inward = (wall.from.y - wall.to.y, wall.to.x - wall.from.x)
+      expect cuts.any(cut => {
+        [0, 1, 2, 3].all(index => (F64(cut.ends[index]) - exact[index]).abs() < 0.501)
+          and cut.kept.0 * inward.0 + cut.kept.1 * inward.1 > 0
+      })
+    }
+  }
 }
