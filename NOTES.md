@@ -14,6 +14,7 @@
 8. The whole pieces and the kept parts of the cut ones cover my measured room exactly once. Cut pieces stay as the plain pattern has them.
 9. The cutting list has every cut piece of the picture exactly once, and depends only on `side` and `walls`.
 10. Adding a `margin` changes neither the count of any wood nor the cutting list.
+11. Every cut in the list tells me which side to keep.
 
 ## Other rules
 - An outline is one loop, with no holes.
@@ -29,6 +30,7 @@
 - An outline that doesn't return to its start is reported as that, however large it is. One that first touches itself after about 6000000 steps is refused without naming the point. A `walk` that crosses itself may be reported as that or as too large.
 - `walls` that cross or touch are reported as that, however large the room is.
 - A corner may lie on the straight line between its neighbors. It still makes two walls, so a piece that holds it gets two cuts.
+- A piece's cuts are sorted by their numbers, and then alphabetically by the word after `keep`.
 - In the picture of an impossible plan, cut pieces are gray like fixed ones. `--guide` only outlines the pieces that the plan fixes, and adds nothing to a cutting list.
 - A cutting list is saved like a picture: whole or not at all, never over the plan, and with exit code 3 if it can't be written.
 - A plan's numbers are whole, and within a billion of zero. `#` begins a comment. Lines end with LF or CR LF, and a CR alone counts as a space.

@@ -61,6 +61,8 @@ The summary and the legend give each wood as `maple: 600 (564 whole, 36 cut)`. W
 
 Each has the number of pieces that are sawn alike, their wood, a cut for each wall that passes through, and their lowest corners as grid points. A cut's ends are in millimetres from the uncut piece's lowest corner, rounded to the nearest, with halves going up. Keep the wood on the left, going from the first end to the second.
 
+If a cut's ends differ by at most 1 in both X and Y, it also says which way is straight into the room from its wall, as in `87,50 to 87,50 keep west`. North is up. A level or upright wall gives `north`, `south`, `east` or `west`, and any slanted one `northeast`, `northwest`, `southeast` or `southwest`. Pieces only share a line if these words agree too.
+
 The list depends only on `side` and `walls`, so you can saw before the hills are settled. If no floor fits the fixed pieces, no list is written.
 
 ## How far it can be trusted
@@ -86,7 +88,7 @@ None of this proves that a run finishes, or that it has enough memory.
 
 **Only tested**
 - Reading the plan, and finding the triangles inside its outline.
-- Which walls cross or touch, which pieces are cut or whole, which points are in the room, and each cut's ends. Small generated rooms are compared with a slow model, and their whole pieces and kept parts are added up to the room's area.
+- Which walls cross or touch, which pieces are cut or whole, which points are in the room, and each cut's ends and the side to keep. Small generated rooms are compared with a slow model, and their whole pieces and kept parts are added up to the room's area.
 - The pictures. Tests read the SVG back, and check each piece's place and color, the trimming at the walls, the marked triangles, the legend, the guide, and that the floor is on the page. Generated plans go through the whole command, and the summary is compared with what its picture shows.
 - That the searches always find a floor or a shortage.
 - That the marked shortage is a smallest one, if any has six triangles or fewer. On small sites, it's compared with every set of that many.

@@ -8,14 +8,28 @@ import ./walls { Wall }
 // X and Y in millimetres from a piece's foot.
 type End = (Int, Int)
 
-// The wood that's kept is on the left, going from the first end to the second.
-type Cut = (End, End)
+type Compass = north | northeast | east | southeast | south | southwest | west | northwest
+
+// The wood that's kept is on the left, going from the first end to the second. A cut that's too
+// short to show that has to say which way to `keep`.
+type Cut { from: End, to: End, keep: Compass? } where (keep is not none) == is_short(from, to)
+
+Cut is Shown {
+  fn text(self) -> Text {
+    ends = "{@from.0},{@from.1} to {@to.0},{@to.1}"
+    if @keep is some(way) { "{ends} keep {way}" } else { ends }
+  }
+}
+
+fn is_short(from: End, to: End) -> Bool {
+  (to.0 - from.0).abs() <= 1 and (to.1 - from.1).abs() <= 1
+}
 
 // It's given nothing but the measurements, so no hint or fixed piece can change it.
 pub fn list(survey: Survey) -> Text {
   var text = ""
   for (wood, cuts), pieces in batches(cuts_by_piece(survey)) {
-    sawn = cuts.map(((from, to)) => "{from.0},{from.1} to {to.0},{to.1}").join(" and ")
+    sawn = cuts.map(cut => "{cut}").join(" and ")
     feet = pieces.map(piece => "{piece.foot}").join(" ")
     text.add("{pieces.size} {wood} cut {sawn} at {feet}\n")
   }
@@ -54,7 +68,7 @@ fn in_order(cuts: Map<Piece, List<Cut>>) -> List<Piece> {
 }
 
 fn sawing_of(piece: Piece, cuts: Map<Piece, List<Cut>>) -> (Wood, List<Cut>) {
-  (piece.wood, cuts[piece].sorted())
+  (piece.wood, cuts[piece].sorted_by(cut => (cut.from, cut.to, cut.keep?.name else "")))
 }
 
 fn measure(wall: Wall, piece: Piece, stretch: Stretch, side: Side) -> Cut {
@@ -62,10 +76,24 @@ fn measure(wall: Wall, piece: Piece, stretch: Stretch, side: Side) -> Cut {
   x = Surd { whole: 2 * wall.from.x }.minus(foot_x)
   y = Surd { whole: 2 * wall.from.y - foot_y }
   (dx, dy) = (wall.to.x - wall.from.x, wall.to.y - wall.from.y)
-  (
-    (advance(x, dx, stretch.start, side), advance(y, dy, stretch.start, side)),
-    (advance(x, dx, stretch.end, side), advance(y, dy, stretch.end, side)),
-  )
+  from = (advance(x, dx, stretch.start, side), advance(y, dy, stretch.start, side))
+  to = (advance(x, dx, stretch.end, side), advance(y, dy, stretch.end, side))
+  Cut { from, to, keep: if is_short(from, to) { left_of(dx, dy) } else { none } }
+}
+
+// The way straight into the room, from a wall that runs this far rightward and upward.
+fn left_of(dx: Int, dy: Int) -> Compass {
+  match (dx.sign(), dy.sign()) {
+    (1, 0) => :north
+    (1, 1) => :northwest
+    (0, 1) => :west
+    (-1, 1) => :southwest
+    (-1, 0) => :south
+    (-1, -1) => :southeast
+    (0, -1) => :east
+    (1, -1) => :northeast
+    else => panic("no corner repeats")
+  }
 }
 
 // Adds a share of some millimetres to a number of `halves`, and rounds to whole ones. No part of a

@@ -47,7 +47,7 @@ test "walls may slant or turn inward, and halves go up" {
 
 test "each wall gives one cut, even in a line with the last, or around a tiny room" {
   expect list(measured(1000, [(0, 500), (1, 500), (2, 500), (0, 501)]))
-    == "1 maple cut 0,500 to 1,500 and 0,501 to 0,500 and 1,500 to 2,500 and 2,500 to 0,501 at 0,0\n"
+    == "1 maple cut 0,500 to 1,500 keep north and 0,501 to 0,500 keep east and 1,500 to 2,500 keep north and 2,500 to 0,501 at 0,0\n"
 }
 
 test "a very short cut says what to keep, and only shares a line with those that agree" {
@@ -91,6 +91,12 @@ test "a very short cut by a slanted wall names a corner of the compass" {
     """
 }
 
+test "cuts with equal numbers sort alphabetically" {
+  piece = Piece { wood: :maple, foot: Point.at(0, 0) }
+  cuts = Compass.all.map(way => Cut { from: (0, 0), to: (0, 0), keep: way })
+  expect sawing_of(piece, Map.of_pairs([(piece, cuts)])).1.map(cut => "{cut}").is_sorted()
+}
+
 test "a wall that all but follows a side is measured exactly" {
   (wall, top) = (
     Wall { from: Corner { x: -716035, y: -413403 }, to: Corner { x: 716035, y: 413403 } },
@@ -98,7 +104,7 @@ test "a wall that all but follows a side is measured exactly" {
   )
 
   stretch = Stretch.of(wall, top, 999) else panic("it takes a sliver")
-  expect measure(wall, top, stretch, 999) == ((0, 0), (865, 500))
+  expect measure(wall, top, stretch, 999) == Cut { from: (0, 0), to: (865, 500), keep: none }
 }
 
 test "the list has each cut piece once, with the cuts that a second way of measuring gives" (

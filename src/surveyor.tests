@@ -52,12 +52,34 @@ pub fn listed_cuts(survey: Survey, piece: Piece) -> Text {
   foot = mark_of(piece.foot, survey.side)
   cuts = survey.walls.all.filter_map(wall => {
     (from, to) = try saw_line(wall, piece, survey.side)
-    [from.x - foot.x, from.y - foot.y, to.x - foot.x, to.y - foot.y].map(length => {
+    ends = [from.x - foot.x, from.y - foot.y, to.x - foot.x, to.y - foot.y].map(length => {
       (length + 0.5 + hair).floor().to_int() else panic("it's small")
     })
+
+    is_short = -1 <= ends[0] - ends[2] <= 1 and -1 <= ends[1] - ends[3] <= 1
+    (ends, if is_short { " keep {way_in(wall)}" } else { "" })
   })
 
-  cuts.sorted().map(cut => "{cut[0]},{cut[1]} to {cut[2]},{cut[3]}").join(" and ")
+  cuts.sorted()
+    .map(((ends, keep)) => "{ends[0]},{ends[1]} to {ends[2]},{ends[3]}{keep}")
+    .join(" and ")
+}
+
+// Joins the names of the steps that lead from a wall to the room's side of it.
+fn way_in(wall: Wall) -> Text {
+  (a, b) = (mark_at(wall.from), mark_at(wall.to))
+  var way = ""
+  for (name, x, y) in [
+    ("north", 0.0, 1.0),
+    ("south", 0.0, -1.0),
+    ("east", 1.0, 0.0),
+    ("west", -1.0, 0.0),
+  ] {
+    stepped = Mark { x: a.x + x, y: a.y + y }
+    if stepped.left_of(a, b) > hair { way.add(name) }
+  }
+
+  way
 }
 
 // Rows of whole cubes, every second one set half a cube over. They cover any `random_room`.
