@@ -399,6 +399,18 @@ test "a margin gives way to a hint that can be met, and cuts back one that can't
   })
 }
 
+test "the summary ends by saying that the margin gave way" with scenarios {
+  set_time_limit(120s)
+  (cause, line) = each(
+    ("hint 24,18 6", "the margin gave way at 7 of its points, starting at 23,2"),
+    ("fix cherry 4,18", "the margin gave way at 4 of its points, starting at 2,18"),
+  )
+
+  with_tool(() => {
+    expect outcome("- -o floor.svg", "{parlor}margin 3\n{cause}\n")[1..] == [line]
+  })
+}
+
 test "the guide draws nothing for a margin" with scenarios {
   with_tool(() => {
     expect run_command("- --guide", input: hall + "margin 1") == run_command("hall --guide")
