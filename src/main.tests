@@ -3,12 +3,12 @@ import random
 import server/scenarios { CommandResult, check_all_or_nothing, read_file, run_command }
 import ./floor { Floor }
 import ./grid { Piece, Point, Triangle }
-import ./model { cubes_on }
+import ./model { cubes_on, is_within }
 import ./outline { Outline }
 import ./samples { Kind, fillable, moved, random_floor, steps_around, stirred, walled }
 import ./site { Site }
 import ./survey { Survey }
-import ./surveyor { cubes_above_plain, has_mark, mark_of, pieces_of, random_room }
+import ./surveyor { cubes_above_plain, edge_of, has_mark, mark_of, pieces_of, random_room }
 import ./viewer { view, view_room }
 
 const hall = "room 3 2\n"
@@ -408,6 +408,56 @@ test "the summary ends by saying that the margin gave way" with scenarios {
 
   with_tool(() => {
     expect outcome("- -o floor.svg", "{parlor}margin 3\n{cause}\n")[1..] == [line]
+  })
+}
+
+test "the summary counts just the points of the margin that the picture has off the ground" (
+  is_measured: Bool,
+  seed: Int,
+) with scenarios {
+  set_time_limit(120s)
+  var rng = random.new(seed)
+  (across, rows, steps) = (rng.between(1, 6), rng.between(1, 6), rng.between(1, 3))
+  (survey, outline) = (random_room(seed), Outline.room(across, rows))
+  site = if is_measured { walled(survey) } else { Site.new(outline) }
+  edge = if is_measured { edge_of(survey) } else { outline.points }
+
+  // Pieces and hints from a real floor are what a margin gives way to.
+  witness = stirred(site, seed)
+  possible = Relief.of(witness)
+  var plan = if is_measured { plan_of(survey) } else { "room {across} {rows}\n" }
+  plan.add("margin {steps}\n")
+  for piece in rng.sample(witness.loose.keys(), rng.below(4)) {
+    plan.add("fix {piece.wood} {piece.foot}\n")
+  }
+
+  hinted = rng.sample(possible.points.keys().filter(point => site.has_point(point)), rng.below(20))
+  for point in hinted { plan.add("hint {point} {possible.cubes(point)}\n") }
+  arguments = ["-", "- --flips 0", "- --flips 2"][rng.below(3)]
+
+  with_tool(() => {
+    ran = run_command(arguments, input: plan)
+    expect ran.exit_code == 0
+    if is_measured {
+      expect run_command("{arguments} --cuts", input: plan).stderr == ran.stderr
+    }
+
+    reached = if is_measured {
+      cubes_above_plain(view_room(ran.stdout, survey).pieces())
+    } else {
+      cubes_on(Floor.lay(site, view(ran.stdout, outline).pieces()) else panic("it's a floor"))
+    }
+
+    var expected = hinted.filter(point => reached[point] != possible.cubes(point)).map(point => {
+      "missed the hint at {point}: wanted {possible.cubes(point)}, reached {reached[point]}"
+    })
+
+    off = reached.keys().filter(point => reached[point] != 0 and is_within(steps, point, edge))
+    if off.map(point => (point.x, point.row())).sorted() is [(column, row), ..] {
+      expected.push("the margin gave way at {off.size} of its points, starting at {column},{row}")
+    }
+
+    expect ran.stderr.lines()[4..].map(line => "{line}") == expected
   })
 }
 
