@@ -15,11 +15,12 @@
 9. The cutting list has every cut piece of the picture exactly once, and depends only on `side` and `walls`.
 10. Adding a `margin` changes neither the count of any wood nor the cutting list.
 11. Every cut in the list tells me which side to keep.
+12. If any point of my margin is off the ground, the summary says so.
 
 ## Other rules
 - An outline is one loop, with no holes.
 - A hint is first cut back to what the outline and the fixed pieces allow it by itself. If hints then conflict, they share the difference, so that the worst further miss is as small as it can be, and no hint could come nearer without another giving way. A missed hint doesn't change the exit code.
-- A `margin` stops the slopes, and stays at height 0 unless rule 2 or 5 needs it to give way. It then gives way no more than it has to, and the summary doesn't mention it.
+- A `margin` stops the slopes, and stays at height 0 unless rule 2 or 5 needs it to give way. It then gives way no more than it has to.
 - If no floor meets all the hints, the `margin` is settled before them, and cuts each one back as the outline does.
 - A hint's default reach goes by the height that it can get, and is at least 6 steps. If a reach is too short for its height, the hill spreads further.
 - If walls or other hints force a point past its hint, the slopes around it are no bigger than the hint asked for. If they force it to the wrong side of the ground, it acts as a hint of 0.

@@ -50,6 +50,8 @@ Slopes stop at the margin, whatever their reach. Further in they keep their shap
 
 If some floor meets all your hints, you still get one that does. So the margin gives way to a hint that's in it, or too high or deep to level out before it, but no more than it has to. Lower that hint or move it inward to get the whole frame. If no floor meets all the hints, the margin holds, and they're cut back for it and reported. It always gives way to a fixed piece that's out of the plain pattern.
 
+If any of the margin's points aren't at height 0, the summary ends with a line like `the margin gave way at 7 of its points, starting at 23,2`, which names the first by column and then row. Like the missed hints, it describes the floor as `--flips` leaves it, comes with `--cuts` too, and doesn't change the exit code.
+
 ## Measured rooms
 
 Grid point 0,0 lies at 0,0 mm. Rows are one side apart, and columns side × √3/2. The plain pattern is spread over the room at height 0, with a maple piece's lowest corner at 0,0. A piece is *cut* if a wall passes through it, however little it takes or leaves, but not if the wall only runs along its side or touches its corner. Cut pieces stay put, and only the *whole* ones inside are rearranged. A hint has to be inside the walls or on one, and a fixed piece has to lie on whole pieces.
@@ -77,6 +79,7 @@ The proofs begin once the plan has been read, and its triangles and its whole an
 - All your hints, and your margin, reach the code that shapes the floor. That the floor then follows them is only tested.
 - The summary gives the number of pieces of each wood in the floor that's drawn, and how many of them are cut. The counts in the picture's legend are only tested.
 - The summary has a line for each hint that the floor misses, and for no other. Measuring the floor's heights, and the wording of that line, are only tested.
+- The summary ends by saying that the margin gave way just when some of its points are off the ground, with their number and the first of them. Finding the margin's points, measuring their heights, and the wording of that line, are only tested.
 - The cutting list is made from nothing but `side` and `walls`, and is only written if a floor fits. Grouping the pieces that are sawn alike loses and repeats none. It's only tested that they're the picture's cut pieces, and that each group is then printed, with the right number and cuts.
 - The page size that's worked out has room for the whole outline, above the legend. It's only tested that the picture gets that size, and that `walls` fit on it.
 

@@ -4,9 +4,10 @@ import io
 import system
 import ./cutting
 import ./diagram
-import ./grid { Wood }
+import ./grid { Point, Wood }
 import ./guide
 import ./landscape { Hint }
+import ./margin { margin_of }
 import ./pairing { pair }
 import ./parquet
 import ./plan { Plan }
@@ -78,7 +79,7 @@ fn write_product(options: Options, text: Str) {
   io.save_or_print(options.out?.path(), add => add(text)) catch e { fail not_written(options, e) }
 }
 
-fn summary(sculpture: Sculpture, hints: [Hint]) -> List<Text> {
+fn summary(sculpture: Sculpture, hints: [Hint], margin: Size?) -> List<Text> {
   // Each wood has a line with the number of its own pieces, and within walls, how many are cut.
   claim every wood: Wood {
     count = sculpture.floor.pieces().count(piece => piece.wood == wood)
@@ -89,15 +90,24 @@ fn summary(sculpture: Sculpture, hints: [Hint]) -> List<Text> {
     }
   }
 
-  // The counts and the flips are followed by all of this floor's misses.
+  // The counts and the flips are followed by all of this floor's misses, and then by any breach of
+  // its margin.
   claim if Relief.of(sculpture.floor) returns relief {
-    result[Wood.all.size + 1..] == misses(relief, hints)
+    result[Wood.all.size + 1..]
+      == misses(relief, hints) + match margin {
+        some(steps) =>
+          breach(relief, margin_of(relief.points, sculpture.floor.site.border.rim(), steps))
+        none => []
+      }
   }
 
   Sculpture { floor, flips } = sculpture
   var lines = Wood.all.map(wood => "{wood}: {floor.count(wood)}{floor.breakdown(wood)}")
   lines.push("flips: {flips.total()} ({flips.added} added a cube, {flips.removed} removed one)")
-  lines + misses(Relief.of(floor), hints)
+  relief = Relief.of(floor)
+  lines += misses(relief, hints)
+  steps = margin else return lines
+  lines + breach(relief, margin_of(relief.points, floor.site.border.rim(), steps))
 }
 
 fn misses(relief: Relief, hints: [Hint]) -> List<Text> {
@@ -122,6 +132,31 @@ fn describe_miss(hint: Hint, reached: Int) -> Text {
   "missed the hint at {hint.point}: wanted {hint.cubes}, reached {reached}"
 }
 
+// `frame` is the points of the margin.
+fn breach(relief: Relief, frame: [Point]) -> List<Text> {
+  // There's a line if any of them is off the ground, and only then.
+  claim result.size == Int(frame.any(point => relief.cubes(point) != 0))
+
+  // It counts them all, and names the first by column and then row.
+  claim every line in result {
+    moved = frame.filter(point => relief.cubes(point) != 0)
+    any first in moved {
+      line == describe_breach(moved.size, first)
+        and moved.all(
+          point => first.x < point.x or (first.x == point.x and first.row() <= point.row())
+        )
+    }
+  }
+
+  moved = frame.filter(point => relief.cubes(point) != 0)
+  first = moved.min_by(point => (point.x, point.row())) else return []
+  [describe_breach(moved.size, first)]
+}
+
+fn describe_breach(count: Int, first: Point) -> Text {
+  "the margin gave way at {count} of its points, starting at {first}"
+}
+
 fn run(options: Options) {
   // The floor that's drawn has the plan's outline and fixed pieces.
   claim before parquet.draw(drawn, _) {
@@ -138,16 +173,17 @@ fn run(options: Options) {
       and steps == given.margin
   }
 
-  // The summary is of that same floor, and of all the plan's hints.
-  claim before summary(summarized, checked) {
+  // The summary is of that same floor, and of all the plan's hints and its margin.
+  claim before summary(summarized, checked, steps) {
     (options.cuts
         or (last parquet.draw(drawn, _) returned _ and identical(drawn, summarized.floor)))
       and last read_plan returned given
       and checked == given.hints
+      and steps == given.margin
   }
 
   // With a cutting list, it's of the floor that would have been drawn.
-  claim before summary(summarized, _) {
+  claim before summary(summarized, _, _) {
     last sculpt(_, wanted, limit, steps) returned shaped
       and identical(summarized, shaped)
       and limit == options.flips
@@ -197,7 +233,7 @@ fn run(options: Options) {
         write_product(options, parquet.draw(sculpture.floor, overlays))
       }
 
-      io.print_error(summary(sculpture, hints).join("\n"))
+      io.print_error(summary(sculpture, hints, margin).join("\n"))
     }
     :impossible(shortage) => {
       if not options.cuts { write_product(options, diagram.draw(site, shortage)) }

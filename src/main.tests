@@ -2,7 +2,7 @@
 import random
 import server/scenarios { CommandResult, check_all_or_nothing, read_file, run_command }
 import ./floor { Floor }
-import ./grid { Piece, Point, Triangle }
+import ./grid { Piece, Triangle }
 import ./model { cubes_on, is_within }
 import ./outline { Outline }
 import ./samples { Kind, fillable, moved, random_floor, steps_around, stirred, walled }
@@ -391,7 +391,8 @@ test "a margin stops the slopes, and changes no count and no cut" with scenarios
 test "a margin gives way to a hint that can be met, and cuts back one that can't" with scenarios {
   with_tool(() => {
     plan = "room 12 10\nmargin 1000000000\n"
-    expect outcome("-", plan + "hint 12,8 1").size == 1
+    expect outcome("-", plan + "hint 12,8 1")[1..]
+      == ["the margin gave way at 4 of its points, starting at 11,8"]
     expect outcome("-", plan + "hint 12,8 9") == [
       "flips: 0 (0 added a cube, 0 removed one)",
       "missed the hint at 12,8: wanted 9, reached 0",
