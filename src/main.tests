@@ -259,6 +259,19 @@ test "a measured room's summary gives whole and cut pieces, and misses" with sce
   })
 }
 
+test "a hint that gets nothing doesn't flatten another hill" with scenarios {
+  set_time_limit(120s)
+  (hill, point, cubes, reach, added) =
+    each(("hint 24,18 3", "0,18", 1, 100, 1044), ("margin 3\nhint 24,18 2", "3,18", -5, 40, 311))
+
+  with_tool(() => {
+    expect outcome("- -o floor.svg", "{parlor}{hill}\nhint {point} {cubes} reach {reach}\n") == [
+      "flips: {added} ({added} added a cube, 0 removed one)",
+      "missed the hint at {point}: wanted {cubes}, reached 0",
+    ]
+  })
+}
+
 test "a mistake in a measured room exits with 2" with scenarios {
   with_tool(() => {
     expect run_command("-", input: parlor + "fix walnut 0,3")
