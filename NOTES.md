@@ -16,6 +16,7 @@
 10. Adding a `margin` changes neither the count of any wood nor the cutting list.
 11. Every cut in the list tells me which side to keep.
 12. If any point of my margin is off the ground, the summary says so.
+13. The reach of a hill or hollow that gets none of its height makes no difference to the floor.
 
 ## Other rules
 - An outline is one loop, with no holes.
@@ -23,7 +24,7 @@
 - A `margin` stops the slopes, and stays at height 0 unless rule 2 or 5 needs it to give way. It then gives way no more than it has to.
 - If no floor meets all the hints, the `margin` is settled before them, and cuts each one back as the outline does.
 - A hint's default reach goes by the height that it can get, and is at least 6 steps. If a reach is too short for its height, the hill spreads further.
-- If walls or other hints force a point past its hint, the slopes around it are no bigger than the hint asked for. If they force it to the wrong side of the ground, it acts as a hint of 0.
+- If walls or other hints force a point past its hint, the slopes around it are no bigger than the hint asked for.
 - Hills that overlap merge into a ridge and don't add up. A hint of 0 holds the ground down.
 - A height counts cubes toward the viewer, from ground level, which is the average height of the outline. A straight `walk` forces patches of one wood, so the plain pattern only appears as far as it allows. Within `walls`, ground level is the plain pattern, and every corner of a cut piece stays there.
 - A fixed piece keeps its place in the picture, but has no height of its own, so it rides on a hill. Flips can't raise it, so it's laid at its final height, and `--flips 0` shows it on a mound.

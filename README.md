@@ -30,7 +30,7 @@ Without `-o` the picture is printed, and a plan named `-` is read from standard 
 | `fix WOOD COLUMN,ROW` | Fixes a piece by its lowest corner. `maple` is a cube's top, `cherry` its left face and `walnut` its right face. |
 | `margin STEPS` | Leaves a frame of plain cubes along the edge, from 1 to 1000000000 steps wide. It may come once, with `room` or `walls`. |
 
-Columns count to the right and rows upward, and odd columns sit half a step higher. A floor can only be so steep: allow at least three steps of distance for each cube of height. A hint that can't be met is approached, and reported.
+Columns count to the right and rows upward, and odd columns sit half a step higher. A floor can only be so steep: allow at least three steps of distance for each cube of height. A hint that can't be met is approached, and reported. A hill or hollow whose point settles at 0, or on the wrong side of the ground, has no say in the slopes.
 
 Without `walls`, heights count from the outline's average, and a straight `walk` climbs or falls all along its length. So near the corners of such an outline, the floor isn't at height 0 even with no hints. The corners of examples/hexagon.plan are at 3 and -3 by turns.
 
@@ -98,6 +98,7 @@ None of this proves that a run finishes, or that it has enough memory.
 - The heights, which are compared with a second way of measuring them.
 - That the hints are all met if any floor meets them, and are otherwise missed by as little as NOTES.md says. On small sites, the finished floor is compared with every possible tiling.
 - The shape of the hills between the hints, and that no flip takes a point above both the ground and the highest hint, or below both the ground and the lowest.
+- That the reach of a hill or hollow that gets none of its height makes no difference.
 - Which points are in a margin, which is compared with a slow model. That it's at height 0, or gives way no more than it has to, and that it changes no wood's count.
 - That a plan which is too large is refused quickly, and that the largest floors are laid. The second is in slow/largest.sh, which has to be run by hand.
 - The exit codes, that a picture is saved whole or not at all, and that `-o` doesn't overwrite the plan.

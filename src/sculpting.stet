@@ -55,7 +55,7 @@ fn with_frame(site: Site, summits: Relief, hints: [Hint], frame: [Point]) -> Rel
 }
 
 fn slopes_around(summits: Relief, hints: [Hint]) -> List<Wish> {
-  settled = hints.map(hint => hint.cut_back(summits.cubes(hint.point)))
+  settled = hints.filter_map(hint => hint.cut_back(summits.cubes(hint.point)))
   summits.points.map(point => Wish { point, cubes: height_at(settled, point) })
 }
 
