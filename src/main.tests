@@ -218,6 +218,16 @@ test "a bad plan exits with 2, and leaves the old picture" with scenarios {
   })
 }
 
+test "a lone CR ends a comment, and counts as a line" with scenarios {
+  set_time_limit(120s)
+  with_tool(() => {
+    expect outcome("- -o floor.svg", "room 20 20 # hall\rhint 20,15 3\r")
+      == ["flips: 1034 (1034 added a cube, 0 removed one)"]
+    expect run_command("-", input: "room 20 20\r\n# hall\r\rhint 20,15 3\nmargin 0\r")
+      == refusal(2, `line 5: expected a whole number from 1 to 1000000000, but found "0"`)
+  })
+}
+
 test "the picture never overwrites the plan" with scenarios {
   with_tool(() => {
     expect run_command("hall -o ./hall") == refusal(2, "the picture would overwrite the plan")
