@@ -12,6 +12,26 @@ test "a plan has an outline and fixed pieces, in either order" {
   expect site.fixed == [Piece { wood: :maple, foot: Point.at(1, 1) }]
 }
 
+table LineEnd | written: Str {
+  lf          | "\n"
+  cr_lf       | "\r\n"
+  cr          | "\r"
+}
+
+test "any mixture of line ends gives the same plan, and the same line numbers" (
+  ends: [LineEnd; 6],
+) {
+  lines = ["# A hall", "room 2 3 # small", " ", "hint 1,1 -1 #", "fix maple 1,1", "margin 1"]
+  var mixed = ""
+  for index, line in lines { mixed.add("{line}{ends[index].written}") }
+  expect complaint("{mixed}oak").starts_with("line 7: ")
+  expect parse(mixed) == parse(lines.join("\n"))
+
+  // Each end that's doubled makes one empty line.
+  doubled = ends.map(end => "#{end.written}{end.written}").join("")
+  expect complaint("{doubled}oak").starts_with("line 13: ")
+}
+
 test "a walk repeats its directions" {
   sides = ["se", "ne", "n", "nw", "sw", "s"].map(side => "walk 4 {side}\n").join("")
   expect parse("start 0,0\n{sides}").site.border == :outline(hexagon(4))
