@@ -35,7 +35,7 @@
 - A piece's cuts are sorted by their numbers, and then alphabetically by the word after `keep`.
 - In the picture of an impossible plan, cut pieces are gray like fixed ones. `--guide` only outlines the pieces that the plan fixes, and adds nothing to a cutting list.
 - A cutting list is saved like a picture: whole or not at all, never over the plan, and with exit code 3 if it can't be written.
-- A plan's numbers are whole, and within a billion of zero. `#` begins a comment. Lines end with LF or CR LF, and a CR alone counts as a space.
+- A plan's numbers are whole, and within a billion of zero. `#` begins a comment. LF, CR LF and a lone CR each end one line, in any mixture.
 - The picture of an impossible plan goes where the floor would have gone, and replaces any old one. If no shortage has six triangles or fewer, it marks the smallest that a quick search finds. That can cover most of the floor, and there may be other, smaller ones.
 - The counts include the fixed pieces, and the summary goes to standard error.
 - `-o` may not name a file that ends with the plan's text, such as the plan itself or a copy, however the plan was given. That doesn't protect a plan that's changed on its way through a pipe, or one that the shell writes to with `>` or `>>`.

@@ -50,7 +50,8 @@ type Slip { message: Text }
 
 pub fn parse(text: Str) -> Plan {
   var draft = Draft {}
-  for index, line in text.trim_prefix("\u{feff}").lines() {
+  with_lf = text.replace("\r\n", "\n").replace("\r", "\n")
+  for index, line in with_lf.trim_prefix("\u{feff}").lines() {
     draft.add(index + 1, line.cut('#').0.words().list()) catch slip {
       fail Mistake { line: index + 1, message: slip.message }
     }
