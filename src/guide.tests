@@ -1,6 +1,7 @@
 import ./outline { Outline }
 import ./parquet
-import ./samples { any_floor, hexagon, moved }
+import ./samples { any_floor, hexagon, moved, walled }
+import ./surveyor { measured }
 import ./viewer { view }
 
 fn numbers(html: Html, anchor: Str = "") -> List<Int> {
@@ -23,6 +24,20 @@ test "a big floor has fewer rulers" {
 test "a hallway that lies between two round numbers still has a row numbered" {
   edge = moved(Outline.room(25, 2), 0, 4)
   expect numbers(rulers(Page.around(edge.points), edge.points)) == [0, 10, 20, 30, 40, 50, 4]
+}
+
+fn rulers_within(side: Int, left: Int, bottom: Int, right: Int, top: Int) -> Html {
+  site = walled(measured(side, [(left, bottom), (right, bottom), (right, top), (left, top)]))
+  overlays(site, [])[0]
+}
+
+test "a long hallway has rows numbered across it" {
+  expect numbers(rulers_within(60, 0, 0, 25000, 1100), anchor: "end") == [0, 10]
+}
+
+test "long column numbers are spread out" {
+  drawn = rulers_within(50, -512000, -600000, -510500, -598500)
+  expect numbers(drawn, anchor: "middle") == [-11820, -11810, -11800, -11790]
 }
 
 test "each ruler runs along the column or row that it's numbered with" {
