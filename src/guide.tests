@@ -1,8 +1,9 @@
+import random
 import ./outline { Outline }
 import ./parquet
 import ./samples { any_floor, hexagon, moved, walled }
 import ./surveyor { measured }
-import ./viewer { view }
+import ./viewer { elements_of, view }
 
 fn numbers(html: Html, anchor: Str = "") -> List<Int> {
   html.text()
@@ -74,6 +75,64 @@ test "a floor of any proportions has a numbered column and row that cross it" (
   (below, beside) = (numbers(drawn, anchor: "middle"), numbers(drawn, anchor: "end"))
   expect edge.points.any(point => below.has(point.x))
   expect edge.points.any(point => beside.has(point.row()))
+}
+
+// The box that a number's ink may fill, in Georgia or a wider stand-in. It's in font sizes.
+type Ink { left: F64, right: F64, top: F64, bottom: F64 }
+
+fn ink_width(number: Str) -> F64 {
+  number.bytes.map(byte => if byte == '-' { 0.38 } else { 0.64 }).sum()
+}
+
+fn font_size(drawn: Html) -> F64 { F64(elements_of(drawn.text())[0].number("font-size")) }
+
+fn inks(drawn: Html) -> List<Ink> {
+  size = font_size(drawn)
+  elements_of(drawn.text()).filter(element => element.name == "text").map(label => {
+    (x, y) = (F64(label.number("x")) / size, F64(label.number("y")) / size)
+    width = ink_width(label.text)
+    right = if label.attributes["text-anchor"] == "end" { x } else { x + width / 2.0 }
+    Ink { left: right - width, right, top: y - 0.73, bottom: y + 0.18 }
+  })
+}
+
+fn Ink.is_well_before(self, other: Ink) -> Bool {
+  other.left - @right >= 0.5 or other.top - @bottom >= 0.2
+}
+
+// The lower left and upper right corners of a floor of any proportions, at any distance from zero.
+fn random_corners(edit rng: random.Rng) -> [Point; 2] {
+  column = rng.between(-100, 100) * 10.pow(rng.below(8)) + rng.below(40)
+  row = rng.between(-100, 100) * 10.pow(rng.below(8)) + rng.below(40)
+  across = rng.between(1, 2.pow(rng.between(1, 11)))
+  up = rng.between(1, 2.pow(rng.between(1, 11)))
+  [Point.at(column, row), Point.at(column + across, row + up)]
+}
+
+test "any floor's numbers are clear of each other, and there are two each way if two would fit" (
+  seed: Int,
+) {
+  var rng = random.new(seed)
+  for _ in 0..10 {
+    [low, high] = random_corners(edit rng)
+    drawn = rulers(Page.around([low, high]), [low, high])
+    all = inks(drawn)
+    for index, one in all {
+      expect all[..index].all(other => one.is_well_before(other) or other.is_well_before(one))
+    }
+
+    (columns, rows) = (numbers(drawn, anchor: "middle"), numbers(drawn, anchor: "end"))
+    expect columns.all(column => column % 2 == 0 and low.x <= column <= high.x)
+    expect rows.all(row => row % 2 == 0 and low.row() <= row <= high.row())
+
+    // Columns are 26 units apart, and rows 30.
+    (left, right) = (2 * low.x.ceil_div(2), 2 * high.x.floor_div(2))
+    across = F64(26 * (right - left)) / font_size(drawn)
+    up = F64(60 * (high.row().floor_div(2) - low.row().ceil_div(2))) / font_size(drawn)
+    gap = across - (ink_width("{left}") + ink_width("{right}")) / 2.0
+    expect columns.size >= if gap >= 0.65 { 2 } else { 1 }
+    expect rows.size >= if up >= 1.2 { 2 } else { 1 }
+  }
 }
 
 test "a hint and a fixed piece are marked where they are" {

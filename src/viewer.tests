@@ -7,7 +7,7 @@ import ./survey { Survey }
 pub data Element { name: Text, attributes: Map<Text, Text>, text: Text, parent: Int? }
 
 // Panics unless the tags are properly nested.
-fn elements_of(svg: Str) -> List<Element> {
+pub fn elements_of(svg: Str) -> List<Element> {
   var elements = List<Element>(), open = List<Int>()
   for markup in svg.split('<').list()[1..] {
     (tag, some(text)) = markup.cut('>') else panic("a tag has no end")
