@@ -2,10 +2,17 @@
 import markup
 import ./grid { Piece, Point }
 import ./landscape { Hint }
-import ./page { Page, extent }
+import ./page { Page, extent, spot_of }
 import ./site { Site }
 
 const ink = "#0b4fd0"
+
+// These are percentages of the font size. They allow for a viewer that puts a wider font in place
+// of Georgia.
+const digit_width = 65
+const minus_width = 40
+const number_gap = 50
+const line_height = 120
 
 pub fn overlays(site: Site, hints: [Hint]) -> List<Html> {
   page = Page.around(site.border.rim())
@@ -22,7 +29,7 @@ pub fn rulers(page: Page, rim: [Point]) -> Html {
   size = page.text_size()
 
   var labels = List<Html>(), path = ""
-  for column in numbered(left, right, spacing) {
+  for column in numbered(left, right, spacing, (a, b) => are_columns_clear(a, b, size)) {
     from = page.spot(Point.at(column, bottom))
     path.add("M{from.x} {from.y}V{page.spot(Point.at(column, top)).y}")
     labels.push(
@@ -30,7 +37,7 @@ pub fn rulers(page: Page, rim: [Point]) -> Html {
     )
   }
 
-  for row in numbered(bottom, top, spacing) {
+  for row in numbered(bottom, top, spacing, (a, b) => are_rows_clear(a, b, size)) {
     from = page.spot(Point.at(first_column, row))
     path.add("M{from.x} {from.y}H{page.spot(Point.at(last_column, row)).x}")
     labels.push(
@@ -46,22 +53,62 @@ pub fn rulers(page: Page, rim: [Point]) -> Html {
     """
 }
 
-// The columns or rows that get a line. If a narrow floor lies between two round numbers, its first
-// even one does.
-fn numbered(low: Int, high: Int, spacing: Int) -> List<Int> {
+// The columns or rows that get a line. It takes two with clear numbers to give a scale. If the
+// `usual` spacing doesn't, the finest round one that does is used, or else the outermost even
+// lines.
+fn numbered(low: Int, high: Int, usual: Int, are_clear: fn(Int, Int) -> Bool) -> List<Int> {
+  usual_lines = multiples(low, high, usual)
+  if is_scale(usual_lines, are_clear) { return usual_lines }
+
+  var spacing = 2
+  while spacing <= high - low {
+    lines = multiples(low, high, spacing)
+    if is_scale(lines, are_clear) { return lines }
+    spacing = wider(spacing)
+  }
+
+  (first, last) = (low + low.floor_mod(2), high - high.floor_mod(2))
+  if are_clear(first, last) { [first, last] } else { [usual_lines.first() else first] }
+}
+
+fn multiples(low: Int, high: Int, spacing: Int) -> List<Int> {
   var lines = List<Int>()
   for index in low.ceil_div(spacing)..=high.floor_div(spacing) { lines.push(index * spacing) }
-  if lines.is_empty() { [low + low.floor_mod(2)] } else { lines }
+  lines
+}
+
+fn is_scale(lines: [Int], are_clear: fn(Int, Int) -> Bool) -> Bool {
+  for index in 1..lines.size {
+    if not are_clear(lines[index - 1], lines[index]) { return false }
+  }
+
+  lines.size >= 2
+}
+
+// Each number is centered under its column.
+fn are_columns_clear(left: Int, right: Int, text_size: Int) -> Bool {
+  needed = (width_of(left) + width_of(right)) / 2 + number_gap
+  100 * spot_of(Point.at(right - left, 0)).x >= needed * text_size
+}
+
+fn are_rows_clear(lower: Int, upper: Int, text_size: Int) -> Bool {
+  100 * spot_of(Point.at(0, lower - upper)).y >= line_height * text_size
+}
+
+// This is a percentage of the font size.
+fn width_of(number: Int) -> Int {
+  digit_width * "{number.abs()}".size + if number < 0 { minus_width } else { 0 }
 }
 
 // An even, round number of steps, which gives no more than about 20 lines.
 fn ruler_spacing(span: Int) -> Int {
   var spacing = 2
-  while span > 20 * spacing {
-    spacing = if spacing == 2 { 10 } else { 2 * spacing }
-  }
-
+  while span > 20 * spacing { spacing = wider(spacing) }
   spacing
+}
+
+fn wider(spacing: Int) -> Int {
+  if spacing == 2 { 10 } else { 2 * spacing }
 }
 
 // Outlines each fixed piece, and puts each hint's height in a disk at its point.

@@ -22,9 +22,9 @@ test "a big floor has fewer rulers" {
   expect numbers(rulers(Page.around(edge.points), edge.points)) == [0, 10, 20, 30, 40, 50, 0, 10]
 }
 
-test "a hallway that lies between two round numbers still has a row numbered" {
+test "a hallway that lies between two round numbers still has two rows numbered" {
   edge = moved(Outline.room(25, 2), 0, 4)
-  expect numbers(rulers(Page.around(edge.points), edge.points)) == [0, 10, 20, 30, 40, 50, 4]
+  expect numbers(rulers(Page.around(edge.points), edge.points)) == [0, 10, 20, 30, 40, 50, 4, 6]
 }
 
 fn rulers_within(side: Int, left: Int, bottom: Int, right: Int, top: Int) -> Html {
