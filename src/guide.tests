@@ -100,6 +100,11 @@ fn Ink.is_well_before(self, other: Ink) -> Bool {
   other.left - @right >= 0.5 or other.top - @bottom >= 0.2
 }
 
+test "long row numbers start on the page" {
+  edge = moved(Outline.room(30, 4), 0, -120_000_000)
+  expect inks(rulers(Page.around(edge.points), edge.points)).all(number => number.left >= 0.0)
+}
+
 // The lower left and upper right corners of a floor of any proportions, at any distance from zero.
 fn random_corners(edit rng: random.Rng) -> [Point; 2] {
   column = rng.between(-100, 100) * 10.pow(rng.below(8)) + rng.below(40)
