@@ -140,6 +140,21 @@ test "any floor's numbers are clear of each other, and there are two each way if
   }
 }
 
+test "any floor's numbers are wholly on the page" (seed: Int) {
+  var rng = random.new(seed)
+  for _ in 0..10 {
+    corners = random_corners(edit rng)
+    page = Page.around(corners)
+    drawn = rulers(page, corners)
+    paper = elements_of(page.svg("", [], [])).filter(element => element.name == "rect")[0]
+    width = F64(paper.number("width")) / font_size(drawn)
+    height = F64(paper.number("height")) / font_size(drawn)
+    expect inks(drawn).all(number => {
+      number.left >= 0.0 and number.right <= width and number.top >= 0.0 and number.bottom <= height
+    })
+  }
+}
+
 test "a hint and a fixed piece are marked where they are" {
   page = Page.around(hexagon(3).points)
   point = Point.at(3, 1)
