@@ -35,6 +35,7 @@
 - A piece's cuts are sorted by their numbers, and then alphabetically by the word after `keep`.
 - In the picture of an impossible plan, cut pieces are gray like fixed ones. `--guide` only outlines the pieces that the plan fixes, and adds nothing to a cutting list.
 - Neighboring row and column numbers always have a clear gap, with `--guide` and in the picture of an impossible plan. At least two rows are numbered if two of the floor's even rows are far enough apart for that, and likewise for columns. Otherwise one is. The floor's rows and columns include those of corners that are sawn off.
+- Those numbers are set smaller if they'd otherwise run off the page.
 - A cutting list is saved like a picture: whole or not at all, never over the plan, and with exit code 3 if it can't be written.
 - A plan's numbers are whole, and within a billion of zero. `#` begins a comment. LF, CR LF and a lone CR each end one line, in any mixture.
 - The picture of an impossible plan goes where the floor would have gone, and replaces any old one. If no shortage has six triangles or fewer, it marks the smallest that a quick search finds. That can cover most of the floor, and there may be other, smaller ones.

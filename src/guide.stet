@@ -26,7 +26,11 @@ pub fn rulers(page: Page, rim: [Point]) -> Html {
   (bottom, top) = extent(rim.map(point => point.row()))
   spacing = ruler_spacing(max(right - left, top - bottom))
   (first_column, last_column) = (left - left.floor_mod(2), right + right.floor_mod(2))
-  size = page.text_size()
+
+  // Long numbers are set smaller, so that they stay on the page.
+  beside = max(width_of(bottom), width_of(top)) + number_gap
+  overhang = max(beside, max(width_of(left), width_of(right)) / 2)
+  size = min(page.text_size(), 100 * page.spot(Point.at(first_column, bottom)).x / overhang)
 
   var labels = List<Html>(), path = ""
   for column in numbered(left, right, spacing, (a, b) => are_columns_clear(a, b, size)) {
