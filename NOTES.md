@@ -1,16 +1,13 @@
 # Notes
 
-## Open questions
-- Should a `margin` be allowed to cut back a hint that could be met without it? The ticket wants the margin at height 0, but doesn't name rule 5, so the hint wins and the margin gives way. If no floor meets all the hints, rule 5 asks nothing and the margin holds. So a hint that's a little too high for the margin breaks into it, and one that's too high for the room doesn't.
-
 ## Rules that must always hold
 1. Every triangle inside my outline is covered exactly once, and no piece sticks out.
 2. The pieces that I fixed never move.
 3. Flips never change how many pieces of each wood I have to cut.
 4. My outline is only called impossible if it is, and then I'm shown triangles that really have too few partners. If six or fewer would show that, no more are marked than needed.
-5. If some floor meets all my hints, I get one that does. Any hint that's missed is reported.
+5. If some floor meets all my hints, I get one that does, whatever my `margin`. Any hint that's missed is reported.
 6. The counts that I'm given are those of the floor in the picture.
-7. My plan is refused, within a few seconds, if its outline encloses more than 6000000 triangles (3000000 pieces), counting those under fixed pieces. Within `walls`, whole and cut pieces count alike. No other plan is refused for its size. A comb of thousands of long walls, a millimetre or so apart, may take longer to refuse.
+7. My plan is refused, within a few seconds, if its outline encloses more than 6000000 triangles (3000000 pieces), counting those under fixed pieces. Within `walls`, whole and cut pieces count alike. No other plan is refused for its size. Any comb of thousands of long walls may take longer to refuse, however they're spaced.
 8. The whole pieces and the kept parts of the cut ones cover my measured room exactly once. Cut pieces stay as the plain pattern has them.
 9. The cutting list has every cut piece of the picture exactly once, and depends only on `side` and `walls`.
 10. Adding a `margin` changes neither the count of any wood nor the cutting list.

@@ -32,15 +32,17 @@ Without `-o` the picture is printed, and a plan named `-` is read from standard 
 
 Columns count to the right and rows upward, and odd columns sit half a step higher. A floor can only be so steep: allow at least three steps of distance for each cube of height. A hint that can't be met is approached, and reported. A hill or hollow whose point settles at 0, or on the wrong side of the ground, has no say in the slopes.
 
+Where hints overlap, a much wider reach outweighs a narrow one, and can squeeze its hill to a spike.
+
 Without `walls`, heights count from the outline's average, and a straight `walk` climbs or falls all along its length. So near the corners of such an outline, the floor isn't at height 0 even with no hints. The corners of examples/hexagon.plan are at 3 and -3 by turns.
 
 If no floor fits, as with `tmp/tumble examples/impossible.plan -o tmp/why.svg`, the picture marks some triangles in red, and in blue all the partners that they have, which are too few. If six red triangles or fewer can show that, it marks as few as possible.
 
 The exit code is 0 for a floor, 1 if none fits, 2 for a bad plan or option, and 3 if the picture or the list couldn't be written.
 
-The largest floor is 3000000 pieces, including the fixed and cut ones, so `room 1000 1000` is just allowed. An outline that encloses more than their 6000000 triangles is refused as a bad plan, whatever its shape. That takes a few seconds at most, except that a comb of thousands of long walls, a millimetre or so apart, may take longer, even minutes.
+The largest floor is 3000000 pieces, including the fixed and cut ones, so `room 1000 1000` is just allowed. An outline that encloses more than their 6000000 triangles is refused as a bad plan, whatever its shape. That takes a few seconds at most, except that any comb of thousands of long walls, however they're spaced, may take longer, even minutes.
 
-A floor of 30000 pieces takes a fraction of a second, and the largest takes up to a minute and 2 to 3 GB, and a little longer with a `margin`. It takes longer with thousands of hints or fixed pieces, or with a hill as wide as the floor, since each cube is a flip. It also takes longer if dozens of walls pass through each piece, since each cut is found separately.
+A floor of 30000 pieces takes a fraction of a second, and the largest takes up to a minute and 2 to 3 GB, and a little longer with a `margin`. It takes longer with thousands of hints or fixed pieces, or if dozens of walls pass through each piece, since each cut is found separately. A hill as wide as the largest floor takes minutes, since each cube is a flip.
 
 ## Margins
 
@@ -92,7 +94,7 @@ None of this proves that a run finishes, or that it has enough memory.
 **Only tested**
 - Reading the plan, and finding the triangles inside its outline.
 - Which walls cross or touch, which pieces are cut or whole, which points are in the room, and each cut's ends and the side to keep. Small generated rooms are compared with a slow model, and their whole pieces and kept parts are added up to the room's area.
-- The pictures. Tests read the SVG back, and check each piece's place and color, the trimming at the walls, the marked triangles, the legend, the guide, and that the floor is on the page. Generated plans go through the whole command, and the summary is compared with what its picture shows.
+- The pictures. Tests read the SVG back, and check each piece's place and color, the trimming at the walls, the marked triangles, the legend, the guide, and that the floor is on the page. The gaps between the guide's numbers are checked with estimated sizes, since the viewer chooses the font. Generated plans go through the whole command, and the summary is compared with what its picture shows.
 - That the searches always find a floor or a shortage.
 - That the marked shortage is a smallest one, if any has six triangles or fewer. On small sites, it's compared with every set of that many.
 - The heights, which are compared with a second way of measuring them.
