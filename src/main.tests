@@ -1,6 +1,7 @@
 // These tests run the real main on a simulated machine.
 import random
 import server/scenarios { CommandResult, check_all_or_nothing, read_file, run_command }
+import ./command { closet, hall, outcome, pantry, refusal, with_tool }
 import ./floor { Floor }
 import ./grid { Piece, Triangle }
 import ./model { cubes_on, is_within }
@@ -11,24 +12,14 @@ import ./survey { Survey }
 import ./surveyor { cubes_above_plain, edge_of, has_mark, mark_of, pieces_of, random_room }
 import ./viewer { view, view_room }
 
-const hall = "room 3 2\n"
-
-fn with_tool(scene: fn()) {
-  scenarios.run(main, autostart: false, files: [("hall", hall), ("old.svg", "old")], scene)
-}
-
-fn refusal(exit_code: u8, message: Str) -> CommandResult {
-  CommandResult { exit_code, stderr: "tumble: {message}\n" }
-}
-
 test "the picture is printed or saved, and the counts are reported" with scenarios {
   with_tool(() => {
-    printed = run_command("-", input: hall)
+    printed = run_command("-", input: pantry)
     expect printed.exit_code == 0 and printed.stdout.starts_with("<svg ")
     expect printed.stderr
       == "maple: 6\ncherry: 6\nwalnut: 6\nflips: 0 (0 added a cube, 0 removed one)\n"
-    expect run_command("hall -o hall.svg") == CommandResult { stderr: printed.stderr }
-    expect read_file("hall.svg") == printed.stdout
+    expect run_command("pantry -o pantry.svg") == CommandResult { stderr: printed.stderr }
+    expect read_file("pantry.svg") == printed.stdout
   })
 }
 
@@ -40,13 +31,6 @@ test "each wood is given its own count, which includes its fixed pieces" with sc
     ran = run_command("-", input: walls + each("", "fix maple 2,1\nfix walnut 2,4", "hint 2,2 -9"))
     expect ran.stderr.starts_with("maple: 6\ncherry: 10\nwalnut: 15\n")
   })
-}
-
-// The lines of the summary that follow the counts of wood.
-fn outcome(arguments: Str, plan: Str) -> List<Text> {
-  ran = run_command(arguments, input: plan)
-  expect ran.exit_code == 0
-  ran.stderr.lines()[3..].map(line => "{line}")
 }
 
 test "a hint is met if it can be, and reported if it isn't" with scenarios {
@@ -138,8 +122,8 @@ test "the examples do what README.md says" with scenarios {
 
 test "the guide is only drawn on request" with scenarios {
   with_tool(() => {
-    expect run_command("hall --guide").stdout.contains("id=\"rulers\"")
-    expect not run_command("hall").stdout.contains("id=\"rulers\"")
+    expect run_command("pantry --guide").stdout.contains("id=\"rulers\"")
+    expect not run_command("pantry").stdout.contains("id=\"rulers\"")
   })
 }
 
@@ -204,7 +188,7 @@ test "a floor at the furthest corner of the grid is the same as one nearby" with
 
 test "a bad option exits with 2, and draws nothing" with scenarios {
   with_tool(() => {
-    ran = run_command(each("", "hall --flips -1", "hall --oak"))
+    ran = run_command(each("", "pantry --flips -1", "pantry --oak"))
     expect ran.exit_code == 2 and ran.stdout == ""
   })
 }
@@ -230,30 +214,28 @@ test "a lone CR ends a comment, and counts as a line" with scenarios {
 
 test "the picture never overwrites the plan" with scenarios {
   with_tool(() => {
-    expect run_command("hall -o ./hall") == refusal(2, "the picture would overwrite the plan")
-    expect read_file("hall") == hall
+    expect run_command("pantry -o ./pantry") == refusal(2, "the picture would overwrite the plan")
+    expect read_file("pantry") == pantry
   })
 }
 
 test "the picture doesn't overwrite a plan that's piped in" with scenarios {
   with_tool(() => {
-    expect run_command("- -o hall", input: hall)
+    expect run_command("- -o pantry", input: pantry)
       == refusal(2, "the picture would overwrite the plan")
-    expect read_file("hall") == hall
+    expect read_file("pantry") == pantry
   })
 }
 
 test "a picture that can't be saved exits with 3" with scenarios {
   with_tool(() => {
-    expect run_command("hall -o nowhere/hall.svg").exit_code == 3
+    expect run_command("pantry -o nowhere/pantry.svg").exit_code == 3
   })
 }
 
 test "whatever fails, the picture is the old one or the new one" with scenarios {
-  with_tool(() => check_all_or_nothing("hall -o old.svg"))
+  with_tool(() => check_all_or_nothing("pantry -o old.svg"))
 }
-
-const parlor = "side 100\nwalls 0,0 4200,0 4200,3600 0,3600\n"
 
 test "a measured room's summary gives whole and cut pieces, and misses" with scenarios {
   set_time_limit(120s)
@@ -263,7 +245,7 @@ test "a measured room's summary gives whole and cut pieces, and misses" with sce
   )
 
   with_tool(() => {
-    ran = run_command("- -o floor.svg", input: parlor + hint)
+    ran = run_command("- -o floor.svg", input: hall + hint)
     expect ran.exit_code == 0 and ran.stdout == "" and ran.stderr.lines().has(line)
     expect ran.stderr.starts_with("maple: 600 (564 whole, 36 cut)\n")
   })
@@ -275,7 +257,7 @@ test "a hint that gets nothing doesn't flatten another hill" with scenarios {
     each(("hint 24,18 3", "0,18", 1, 100, 1044), ("margin 3\nhint 24,18 2", "3,18", -5, 40, 311))
 
   with_tool(() => {
-    expect outcome("- -o floor.svg", "{parlor}{hill}\nhint {point} {cubes} reach {reach}\n") == [
+    expect outcome("- -o floor.svg", "{hall}{hill}\nhint {point} {cubes} reach {reach}\n") == [
       "flips: {added} ({added} added a cube, 0 removed one)",
       "missed the hint at {point}: wanted {cubes}, reached 0",
     ]
@@ -284,7 +266,7 @@ test "a hint that gets nothing doesn't flatten another hill" with scenarios {
 
 test "a mistake in a measured room exits with 2" with scenarios {
   with_tool(() => {
-    expect run_command("-", input: parlor + "fix walnut 0,3")
+    expect run_command("-", input: hall + "fix walnut 0,3")
       == refusal(2, "line 3: this piece crosses a wall or overlaps a cut piece")
     expect run_command("-", input: "side 100\nwalls 0,0 4200,0 0,3600 4200,3600")
       == refusal(2, "line 2: the walls from 0,0 to 4200,3600 and from 0,3600 to 4200,0 cross")
@@ -340,8 +322,6 @@ test "the picture fills a measured room once, and the summary and the list are t
   })
 }
 
-const closet = "side 100\nwalls 0,0 400,0 400,300 0,300\n"
-
 test "the cutting list is printed or saved in place of the picture" with scenarios {
   (given, count) = each(
     (closet, "maple: 6 (3 whole, 3 cut)"),
@@ -365,9 +345,9 @@ test "no list is written without walls, or if no floor fits" with scenarios {
   set_time_limit(120s)
   with_tool(() => {
     arguments = each("- --cuts", "- --cuts -o old.svg")
-    expect run_command(arguments, input: hall) == refusal(2, "--cuts needs a plan with `walls`")
+    expect run_command(arguments, input: pantry) == refusal(2, "--cuts needs a plan with `walls`")
     expect run_command(arguments, input: impossible.utf8_lossy()).exit_code == 2
-    expect run_command(arguments, input: parlor + "fix maple 1,15\nfix maple 1,16") == refusal(
+    expect run_command(arguments, input: hall + "fix maple 1,15\nfix maple 1,16") == refusal(
       1,
       "no floor fits: the triangle with corners 0,16 0,17 1,16 has no free neighbor to pair with",
     )
@@ -389,11 +369,11 @@ test "a margin stops the slopes, and changes no count and no cut" with scenarios
   ell = "side 100\nwalls 0,0 5200,0 5200,2400 3400,2400 3400,4100 600,4100 0,3500\n"
   square = "side 100\nwalls 0,0 -2000,0 -2000,-2000 0,-2000\n"
   (before, steps, after, added, removed) = each(
-    (parlor, 3, "hint 24,18 2 reach 1000000", 1699, 0),
+    (hall, 3, "hint 24,18 2 reach 1000000", 1699, 0),
     (ell, 2, "hint 20,18 -3 reach 1000000", 0, 3081),
     ("", 1, square + "hint -12,-10 1 reach 1000000", 218, 0),
     ("room 12 10\n", 2, "hint 12,8 1 reach 1000000", 146, 0),
-    (parlor + "hint 24,18 2\n", 3, "", 311, 0),
+    (hall + "hint 24,18 2\n", 3, "", 311, 0),
     (closet, 1_000_000_000, "", 0, 0),
   )
 
@@ -431,7 +411,7 @@ test "the summary ends by saying that the margin gave way" with scenarios {
   )
 
   with_tool(() => {
-    expect outcome("- -o floor.svg", "{parlor}margin 3\n{cause}\n")[1..] == [line]
+    expect outcome("- -o floor.svg", "{hall}margin 3\n{cause}\n")[1..] == [line]
   })
 }
 
@@ -487,7 +467,7 @@ test "the summary counts just the points of the margin that the picture has off 
 
 test "the guide draws nothing for a margin" with scenarios {
   with_tool(() => {
-    expect run_command("- --guide", input: hall + "margin 1") == run_command("hall --guide")
+    expect run_command("- --guide", input: pantry + "margin 1") == run_command("pantry --guide")
   })
 }
 
