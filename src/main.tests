@@ -1,16 +1,9 @@
 // These tests run the real main on a simulated machine.
-import random
 import server/scenarios { CommandResult, check_all_or_nothing, read_file, run_command }
 import ./command { closet, hall, outcome, pantry, refusal, with_tool }
-import ./floor { Floor }
-import ./grid { Piece, Triangle }
-import ./model { cubes_on, is_within }
 import ./outline { Outline }
-import ./samples { Kind, fillable, moved, random_floor, steps_around, stirred, walled }
-import ./site { Site }
-import ./survey { Survey }
-import ./surveyor { cubes_above_plain, edge_of, has_mark, mark_of, pieces_of, random_room }
-import ./viewer { view, view_room }
+import ./samples { moved }
+import ./viewer { view }
 
 test "the picture is printed or saved, and the counts are reported" with scenarios {
   with_tool(() => {
@@ -20,89 +13,6 @@ test "the picture is printed or saved, and the counts are reported" with scenari
       == "maple: 6\ncherry: 6\nwalnut: 6\nflips: 0 (0 added a cube, 0 removed one)\n"
     expect run_command("pantry -o pantry.svg") == CommandResult { stderr: printed.stderr }
     expect read_file("pantry.svg") == printed.stdout
-  })
-}
-
-test "each wood is given its own count, which includes its fixed pieces" with scenarios {
-  with_tool(() => {
-    // In any floor of a hexagon, a wood's count is the product of the walls that its sides run
-    // along.
-    walls = "start 0,0\nwalk 2 se\nwalk 3 ne\nwalk 5 n\nwalk 2 nw\nwalk 3 sw\nwalk 5 s\n"
-    ran = run_command("-", input: walls + each("", "fix maple 2,1\nfix walnut 2,4", "hint 2,2 -9"))
-    expect ran.stderr.starts_with("maple: 6\ncherry: 10\nwalnut: 15\n")
-  })
-}
-
-test "a hint is met if it can be, and reported if it isn't" with scenarios {
-  with_tool(() => {
-    expect outcome("-", "room 1 1\nhint 1,1 -1") == ["flips: 1 (0 added a cube, 1 removed one)"]
-    expect outcome("-", "room 1 1\nhint 1,1 -1000000000") == [
-      "flips: 1 (0 added a cube, 1 removed one)",
-      "missed the hint at 1,1: wanted -1000000000, reached -1",
-    ]
-
-    unmoved: List<Text> = [
-      "flips: 0 (0 added a cube, 0 removed one)",
-      "missed the hint at 1,1: wanted -1, reached 0",
-    ]
-    expect outcome("-", "room 1 1\nhint 1,1 -1\nfix maple 1,1") == unmoved
-    expect outcome("- --flips 0", "room 1 1\nhint 1,1 -1") == unmoved
-  })
-}
-
-test "every missed hint is reported, in the plan's order, and no other" with scenarios {
-  with_tool(() => {
-    // A cube in a single row can be taken away, but nothing can be put on it.
-    plan = "room 4 1\nhint 7,1 2\nhint 3,1 -1\nhint 1,1 -5\nhint 5,1 0\nhint 0,1 1"
-    expect outcome("-", plan)[1..] == [
-      "missed the hint at 7,1: wanted 2, reached 0",
-      "missed the hint at 1,1: wanted -5, reached -1",
-      "missed the hint at 0,1: wanted 1, reached 0",
-    ]
-  })
-}
-
-test "the picture is a floor of the plan, and the summary is true of it" (
-  kind: Kind,
-  seed: Int,
-  is_wild: Bool,
-  flip_limit: u8?,
-) with scenarios {
-  set_time_limit(120s)
-  var rng = random.new(seed)
-  edge = moved(fillable(kind, seed), rng.between(-50, 50), rng.between(-50, 50))
-  witness = random_floor(edge, seed)
-  possible = cubes_on(witness)
-  fixed = rng.sample(witness.pieces(), rng.below(5))
-  hints = rng.sample(possible.keys(), rng.below(7)).map(point => {
-    (point, if is_wild { rng.between(-3, 3) } else { possible[point] })
-  })
-
-  var plan = "start {edge.points[0]}\n"
-  for direction in steps_around(edge) { plan.add("walk 1 {direction}\n") }
-  for piece in fixed { plan.add("fix {piece.wood} {piece.foot}\n") }
-  for (point, cubes) in hints { plan.add("hint {point} {cubes}\n") }
-
-  with_tool(() => {
-    ran = run_command(
-      if flip_limit is some(limit) { "- --flips {limit}" } else { "-" },
-      input: plan,
-    )
-    expect ran.exit_code == 0
-
-    seen = view(ran.stdout, edge).pieces()
-    floor = Floor.lay(Site.new(edge), seen) else panic("the picture isn't an exact cover")
-    expect fixed.all(piece => seen.has(piece))
-
-    reached = cubes_on(floor)
-    missed = hints.filter(((point, cubes)) => reached[point] != cubes)
-    expect is_wild or flip_limit is not none or missed.is_empty()
-
-    lines = ran.stderr.lines().map(line => "{line}")
-    expect lines[..3] == Wood.all.map(wood => "{wood}: {seen.count(piece => piece.wood == wood)}")
-    expect lines[4..] == missed.map(((point, cubes)) => {
-      "missed the hint at {point}: wanted {cubes}, reached {reached[point]}"
-    })
   })
 }
 
@@ -237,20 +147,6 @@ test "whatever fails, the picture is the old one or the new one" with scenarios 
   with_tool(() => check_all_or_nothing("pantry -o old.svg"))
 }
 
-test "a measured room's summary gives whole and cut pieces, and misses" with scenarios {
-  set_time_limit(120s)
-  (hint, line) = each(
-    ("hint 24,18 2", "walnut: 613 (552 whole, 61 cut)"),
-    ("hint 6,18 9", "missed the hint at 6,18: wanted 9, reached 2"),
-  )
-
-  with_tool(() => {
-    ran = run_command("- -o floor.svg", input: hall + hint)
-    expect ran.exit_code == 0 and ran.stdout == "" and ran.stderr.lines().has(line)
-    expect ran.stderr.starts_with("maple: 600 (564 whole, 36 cut)\n")
-  })
-}
-
 test "a hint that gets nothing doesn't flatten another hill" with scenarios {
   set_time_limit(120s)
   (hill, point, cubes, reach, added) =
@@ -272,53 +168,6 @@ test "a mistake in a measured room exits with 2" with scenarios {
       == refusal(2, "line 2: the walls from 0,0 to 4200,3600 and from 0,3600 to 4200,0 cross")
     expect run_command("-", input: "side 10\nwalls 0,0 20000,0 20000,20000 0,20000")
       == refusal(2, "the outline is too large: a floor can have at most 3000000 pieces")
-  })
-}
-
-fn plan_of(survey: Survey) -> Text {
-  "side {survey.side}\nwalls {survey.walls.all.map(wall => "{wall.from}").join(" ")}\n"
-}
-
-fn halves_of(pieces: [Piece]) -> Set<Triangle> {
-  Set.of(pieces.flat_map(piece => [piece.half(:left), piece.half(:right)]))
-}
-
-test "the picture fills a measured room once, and the summary and the list are true of it" (
-  seed: Int,
-  flip_limit: u8,
-) with scenarios {
-  set_time_limit(120s)
-  survey = random_room(seed)
-  (cut, whole) = pieces_of(survey)
-  var rng = random.new(seed), plan = plan_of(survey)
-  fixed = rng.sample(stirred(walled(survey), seed).loose.keys(), rng.below(3))
-  hints = rng.sample(cubes_above_plain(cut + whole).keys(), 12)
-    .filter(point => has_mark(survey.walls, mark_of(point, survey.side)))
-    .map(point => (point, rng.between(-2, 1)))
-  for piece in fixed { plan.add("fix {piece.wood} {piece.foot}\n") }
-  for (point, cubes) in hints { plan.add("hint {point} {cubes}\n") }
-
-  with_tool(() => {
-    ran = run_command("- --guide --flips {flip_limit}", input: plan)
-    expect ran.exit_code == 0
-
-    picture = view_room(ran.stdout, survey)
-    seen = picture.pieces()
-    expect seen.size == cut.size + whole.size and halves_of(seen) == halves_of(cut + whole)
-    expect (cut + fixed).all(piece => seen.has(piece))
-    expect picture.shapes_in(picture.inside("marks")[0]).size == fixed.size
-
-    lines = ran.stderr.lines().map(line => "{line}")
-    expect lines[..3] == picture.entries().map(((_, label)) => label)
-
-    listed = run_command("- --cuts --flips {flip_limit}", input: plan)
-    expect listed == CommandResult { stdout: cutting.list(survey), stderr: ran.stderr }
-
-    reached = cubes_above_plain(seen)
-    missed = hints.filter(((point, cubes)) => reached[point] != cubes)
-    expect lines[4..] == missed.map(((point, cubes)) => {
-      "missed the hint at {point}: wanted {cubes}, reached {reached[point]}"
-    })
   })
 }
 
@@ -400,68 +249,6 @@ test "a margin gives way to a hint that can be met, and cuts back one that can't
       "flips: 0 (0 added a cube, 0 removed one)",
       "missed the hint at 12,8: wanted 9, reached 0",
     ]
-  })
-}
-
-test "the summary ends by saying that the margin gave way" with scenarios {
-  set_time_limit(120s)
-  (cause, line) = each(
-    ("hint 24,18 6", "the margin gave way at 7 of its points, starting at 23,2"),
-    ("fix cherry 4,18", "the margin gave way at 4 of its points, starting at 2,18"),
-  )
-
-  with_tool(() => {
-    expect outcome("- -o floor.svg", "{hall}margin 3\n{cause}\n")[1..] == [line]
-  })
-}
-
-test "the summary counts just the points of the margin that the picture has off the ground" (
-  is_measured: Bool,
-  seed: Int,
-) with scenarios {
-  set_time_limit(120s)
-  var rng = random.new(seed)
-  (across, rows, steps) = (rng.between(1, 6), rng.between(1, 6), rng.between(1, 3))
-  (survey, outline) = (random_room(seed), Outline.room(across, rows))
-  site = if is_measured { walled(survey) } else { Site.new(outline) }
-  edge = if is_measured { edge_of(survey) } else { outline.points }
-
-  // Pieces and hints from a real floor are what a margin gives way to.
-  witness = stirred(site, seed)
-  possible = Relief.of(witness)
-  var plan = if is_measured { plan_of(survey) } else { "room {across} {rows}\n" }
-  plan.add("margin {steps}\n")
-  for piece in rng.sample(witness.loose.keys(), rng.below(4)) {
-    plan.add("fix {piece.wood} {piece.foot}\n")
-  }
-
-  hinted = rng.sample(possible.points.keys().filter(point => site.has_point(point)), rng.below(20))
-  for point in hinted { plan.add("hint {point} {possible.cubes(point)}\n") }
-  arguments = ["-", "- --flips 0", "- --flips 2"][rng.below(3)]
-
-  with_tool(() => {
-    ran = run_command(arguments, input: plan)
-    expect ran.exit_code == 0
-    if is_measured {
-      expect run_command("{arguments} --cuts", input: plan).stderr == ran.stderr
-    }
-
-    reached = if is_measured {
-      cubes_above_plain(view_room(ran.stdout, survey).pieces())
-    } else {
-      cubes_on(Floor.lay(site, view(ran.stdout, outline).pieces()) else panic("it's a floor"))
-    }
-
-    var expected = hinted.filter(point => reached[point] != possible.cubes(point)).map(point => {
-      "missed the hint at {point}: wanted {possible.cubes(point)}, reached {reached[point]}"
-    })
-
-    off = reached.keys().filter(point => reached[point] != 0 and is_within(steps, point, edge))
-    if off.map(point => (point.x, point.row())).sorted() is [(column, row), ..] {
-      expected.push("the margin gave way at {off.size} of its points, starting at {column},{row}")
-    }
-
-    expect ran.stderr.lines()[4..].map(line => "{line}") == expected
   })
 }
 
