@@ -1,3 +1,5 @@
+import server/scenarios { read_file, run_command }
+import ./command { with_tool }
 import ./grid { Piece }
 import ./model { are_neighbors }
 import ./pairing { pair }
@@ -94,4 +96,20 @@ test "in a measured room, the cut pieces are shown as fixed, and trimmed to the 
   expect seen_in(picture, "stranded", site) == shortage.stranded.keys()
   expect Set.of(picture.shapes_in(picture.layer("fixed")))
     == Set.of((pieces_of(survey).0 + site.fixed).map(piece => copy piece.corners().ring()[..]))
+}
+
+fn expect_marked(plan: Str, count: Int) {
+  ran = run_command("- -o why.svg", input: plan)
+  expect ran.exit_code == 1 and ran.stdout == ""
+  expect ran.stderr.contains(": {count} triangles that point right have only {count - 1} free")
+  expect (read_file("why.svg") else "").contains(">need a partner: {count}<")
+  expect read_file("why.svg") == run_command("-", input: plan).stdout
+}
+
+test "a few triangles are marked if they're enough, and always the same ones" with scenarios {
+  with_tool(() => {
+    walls = "start 0,0\nwalk 7 se\nwalk 10 ne\nwalk 7 n\nwalk 10 nw\nwalk 7 sw\nwalk 10 s\n"
+    expect_marked(walls + "fix walnut 11,9\nfix walnut 15,7\n", 4)
+    expect_marked("start -3,-5\nwalk 1 n nw sw n n n ne se n se se sw se s s nw s sw\n", 2)
+  })
 }

@@ -1,4 +1,6 @@
 import random
+import server/scenarios { run_command }
+import ./command { pantry, with_tool }
 import ./outline { Outline }
 import ./parquet
 import ./samples { any_floor, hexagon, moved, walled }
@@ -163,4 +165,31 @@ test "a hint and a fixed piece are marked where they are" {
   expect numbers(html) == [-2]
   expect html.text().contains("cx=\"{page.spot(point).x}\" cy=\"{page.spot(point).y}\"")
   expect html.text().contains(page.path_around(piece.corners().ring()))
+}
+
+test "the guide is only drawn on request" with scenarios {
+  with_tool(() => {
+    expect run_command("pantry --guide").stdout.contains("id=\"rulers\"")
+    expect not run_command("pantry").stdout.contains("id=\"rulers\"")
+  })
+}
+
+test "the guide marks each of the plan's hints and fixed pieces" with scenarios {
+  with_tool(() => {
+    plan = "room 3 2\nhint 1,1 -1\nhint 4,3 7\nfix maple 3,1\nfix cherry 5,0"
+    picture = view(run_command("- --guide", input: plan).stdout, Outline.room(3, 2))
+    marks = picture.inside("marks")
+    expect picture.shapes_in(marks[0]).size == 2
+    expect marks.filter(mark => mark.name == "text").map(mark => mark.text) == ["-1", "7"]
+
+    disks = marks.filter(mark => mark.name == "circle")
+    expect picture.points_at(disks.map(disk => (disk.number("cx"), disk.number("cy"))))
+      == [Point.at(1, 1), Point.at(4, 3)]
+  })
+}
+
+test "the guide draws nothing for a margin" with scenarios {
+  with_tool(() => {
+    expect run_command("- --guide", input: pantry + "margin 1") == run_command("pantry --guide")
+  })
 }

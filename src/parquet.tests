@@ -1,3 +1,5 @@
+import server/scenarios { run_command }
+import ./command { with_tool }
 import ./outline { Outline }
 import ./pairing { pair }
 import ./samples {
@@ -74,4 +76,16 @@ test "a measured room is trimmed to its walls, and its legend counts the cut pie
     expect label == "{wood}: {unsawn + sawn} ({unsawn} whole, {sawn} cut)"
     expect picture.label_widths()[index] >= 8 * label.size
   }
+}
+
+test "a floor at the furthest corner of the grid is the same as one nearby" with scenarios {
+  with_tool(() => {
+    column = each(-1_000_000_000, 999_999_998)
+    row = each(-1_000_000_000, 999_999_998)
+    plan = "start {column},{row}\nwalk 1 se ne n nw sw s\nhint {column + 1},{row} -2"
+    ran = run_command("- --guide", input: plan)
+    edge = moved(Outline.room(1, 1), column, row)
+    expect view(ran.stdout, edge).pieces().size == 3
+    expect ran.stderr.ends_with("missed the hint at {column + 1},{row}: wanted -2, reached -1\n")
+  })
 }

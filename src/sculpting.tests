@@ -1,4 +1,6 @@
 import random
+import server/scenarios
+import ./command { hall, outcome, with_tool }
 import ./grid { Piece }
 import ./model { all_floors, cubes_on, is_within, moves_with }
 import ./outline { Outline }
@@ -213,6 +215,55 @@ test "a hill spreads as far as its reach, or further if it has to" {
   expect heights[top] == cubes and heights[hillside] == expected
 }
 
+test "a hint that gets nothing doesn't flatten another hill" with scenarios {
+  set_time_limit(120s)
+  (hill, point, cubes, reach, added) =
+    each(("hint 24,18 3", "0,18", 1, 100, 1044), ("margin 3\nhint 24,18 2", "3,18", -5, 40, 311))
+
+  with_tool(() => {
+    expect outcome("- -o floor.svg", "{hall}{hill}\nhint {point} {cubes} reach {reach}\n") == [
+      "flips: {added} ({added} added a cube, 0 removed one)",
+      "missed the hint at {point}: wanted {cubes}, reached 0",
+    ]
+  })
+}
+
+test "the reach of a hill or hollow that gets none of its height makes no difference" (
+  is_hexagon: Bool,
+  seed: Int,
+) {
+  set_time_limit(120s)
+
+  // A hexagon's walls can force a point to the wrong side of the ground.
+  var rng = random.new(seed)
+  var site = Site.new(if is_hexagon { hexagon(9) } else { Outline.room(9, 10) })
+  margin = if is_hexagon { none } else { [none, 1, 2][rng.below(3)] }
+  witness = any_floor(site)
+  for piece in rng.sample(witness.pieces(), rng.below(3)) { site.fix(piece) }
+
+  points = Set.of(rng.sample(cubes_on(witness).keys(), 6) + rng.sample(site.border.rim(), 1))
+  hints = points.map(point => {
+    Hint { point, cubes: rng.between(-2, 2), reach: [none, 9, 99][rng.below(3)] }
+  })
+
+  paired = any_floor(site)
+  floor = sculpt(paired, hints, none, margin).floor
+  reached = cubes_on(floor)
+  narrowed = hints.map(hint => {
+    gets_nothing = hint.cubes != 0 and hint.cubes * reached[hint.point] <= 0
+    if gets_nothing { Hint { ..hint, reach: 1 } } else { hint }
+  })
+
+  expect sculpt(paired, narrowed, none, margin).floor.loose == floor.loose
+}
+
+test "a hint of 0 holds a hillside down, even from a wall" {
+  (hill, hillside) = (Hint { point: Point.at(12, 10), cubes: 1, reach: 12 }, Point.at(8, 10))
+  level = Hint { point: Point.at(0, 10), cubes: 0, reach: 99 }
+  expect cubes_on(sculpt(room(12, 13), [hill]).floor)[hillside] == 1
+  expect cubes_on(sculpt(room(12, 13), [hill, level]).floor)[hillside] == 0
+}
+
 test "each flip moves one cube, and the flips can be stopped early" {
   hints = [Hint { point: Point.at(8, 8), cubes: 2 }, Hint { point: Point.at(24, 8), cubes: -1 }]
   all = sculpt(room(16, 11), hints).flips
@@ -368,40 +419,4 @@ test "no floor with the same hints and fixed pieces has a plainer margin" (seed:
     expect frame.any(point => rival[point].abs() > reached[point].abs())
       or frame.all(point => rival[point].abs() == reached[point].abs())
   }
-}
-
-test "the reach of a hill or hollow that gets none of its height makes no difference" (
-  is_hexagon: Bool,
-  seed: Int,
-) {
-  set_time_limit(120s)
-
-  // A hexagon's walls can force a point to the wrong side of the ground.
-  var rng = random.new(seed)
-  var site = Site.new(if is_hexagon { hexagon(9) } else { Outline.room(9, 10) })
-  margin = if is_hexagon { none } else { [none, 1, 2][rng.below(3)] }
-  witness = any_floor(site)
-  for piece in rng.sample(witness.pieces(), rng.below(3)) { site.fix(piece) }
-
-  points = Set.of(rng.sample(cubes_on(witness).keys(), 6) + rng.sample(site.border.rim(), 1))
-  hints = points.map(point => {
-    Hint { point, cubes: rng.between(-2, 2), reach: [none, 9, 99][rng.below(3)] }
-  })
-
-  paired = any_floor(site)
-  floor = sculpt(paired, hints, none, margin).floor
-  reached = cubes_on(floor)
-  narrowed = hints.map(hint => {
-    gets_nothing = hint.cubes != 0 and hint.cubes * reached[hint.point] <= 0
-    if gets_nothing { Hint { ..hint, reach: 1 } } else { hint }
-  })
-
-  expect sculpt(paired, narrowed, none, margin).floor.loose == floor.loose
-}
-
-test "a hint of 0 holds a hillside down, even from a wall" {
-  (hill, hillside) = (Hint { point: Point.at(12, 10), cubes: 1, reach: 12 }, Point.at(8, 10))
-  level = Hint { point: Point.at(0, 10), cubes: 0, reach: 99 }
-  expect cubes_on(sculpt(room(12, 13), [hill]).floor)[hillside] == 1
-  expect cubes_on(sculpt(room(12, 13), [hill, level]).floor)[hillside] == 0
 }
