@@ -38,6 +38,24 @@ test "the cutting list is printed or saved in place of the picture" with scenari
   })
 }
 
+test "the guide adds nothing to a list, which has a cut for each part of a wall" with scenarios {
+  with_tool(() => {
+    ran = run_command("- --cuts --guide", input: "side 100\nwalls 0,0 130,0 260,0 260,200 0,200\n")
+    expect ran.exit_code == 0 and ran.stderr.starts_with("maple: 5 (1 whole, 4 cut)\n")
+    expect ran.stdout == """
+      1 maple cut 0,100 to 0,0 at 0,0
+      1 maple cut 87,50 to -87,50 at 1,1
+      1 maple cut 0,0 to 0,50 and 0,50 to -87,50 at 3,1
+      1 maple cut -86,50 to -86,50 keep west at 4,0
+      1 cherry cut -87,100 to -43,100 and -43,100 to 0,100 at 2,-1
+      1 cherry cut -87,100 to -86,100 keep north and -86,100 to -86,150 at 4,-1
+      2 walnut cut 0,100 to 87,100 at 0,-1 2,-1
+      1 walnut cut 0,0 to 0,100 at 3,0
+
+      """
+  })
+}
+
 test "the examples do what README.md says" with scenarios {
   with_tool(() => {
     expect outcome("-", hills.utf8_lossy()) == ["flips: 1871 (1557 added a cube, 314 removed one)"]
@@ -127,7 +145,8 @@ test "a lone CR ends a comment, and counts as a line" with scenarios {
 
 test "the picture never overwrites the plan" with scenarios {
   with_tool(() => {
-    expect run_command("pantry -o ./pantry") == refusal(2, "the picture would overwrite the plan")
+    expect run_command(each("pantry -o pantry", "pantry -o ./pantry"))
+      == refusal(2, "the picture would overwrite the plan")
     expect read_file("pantry") == pantry
   })
 }
@@ -151,7 +170,10 @@ test "the list never overwrites the plan, and exits with 3 if it can't be saved"
     scenarios.write_file("closet", closet)
     expect run_command("closet --cuts -o closet")
       == refusal(2, "the cutting list would overwrite the plan")
-    expect run_command("closet --cuts -o nowhere/cuts").exit_code == 3
+
+    ran = run_command("closet --cuts -o nowhere/cuts")
+    expect ran.exit_code == 3 and ran.stdout == ""
+    expect ran.stderr.starts_with("tumble: the cutting list wasn't written: ")
   })
 }
 

@@ -38,6 +38,13 @@ test "a measured room's summary gives whole and cut pieces, and misses" with sce
   })
 }
 
+test "the flips that are counted are those that `--flips` allows" with scenarios {
+  with_tool(() => {
+    expect outcome("- -o floor.svg --flips 10", "room 20 20\nhint 20,15 3\n")[0]
+      == "flips: 10 (10 added a cube, 0 removed one)"
+  })
+}
+
 test "a hint is met if it can be, and reported if it isn't" with scenarios {
   with_tool(() => {
     expect outcome("-", "room 1 1\nhint 1,1 -1") == ["flips: 1 (0 added a cube, 1 removed one)"]
@@ -65,6 +72,16 @@ test "every missed hint is reported, in the plan's order, and no other" with sce
       "missed the hint at 0,1: wanted 1, reached 0",
     ]
   })
+}
+
+test "a hint that's cut back by another, or by the margin, is reported" with scenarios {
+  set_time_limit(120s)
+  (plan, line) = each(
+    ("room 20 20\nhint 20,14 3\nhint 20,15 -2\n", "missed the hint at 20,14: wanted 3, reached 1"),
+    (hall + "margin 3\nhint 24,18 7\n", "missed the hint at 24,18: wanted 7, reached 5"),
+  )
+
+  with_tool(() => { expect outcome("- -o floor.svg", plan)[1] == line })
 }
 
 test "the summary ends by saying that the margin gave way" with scenarios {
