@@ -1,5 +1,6 @@
 import ./grid { Point }
-import ./surveyor { listed_cuts, mark_of, measured, pieces_of, random_room, saw_line }
+import ./samples { measured, random_room }
+import ./surveyor { listed_cuts, mark_of, pieces_of, saw_line }
 import ./walls { Corner }
 
 test "pieces that are sawn alike share a line, whichever way round the walls go" {

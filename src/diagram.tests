@@ -3,8 +3,8 @@ import ./command { with_tool }
 import ./grid { Piece }
 import ./model { are_neighbors }
 import ./pairing { pair }
-import ./samples
-import ./surveyor { measured, pieces_of }
+import ./samples { measured }
+import ./surveyor { pieces_of }
 import ./viewer { Picture, view, view_room }
 
 fn marked(svg: Str, id: Str) -> Str {

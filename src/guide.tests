@@ -3,8 +3,7 @@ import server/scenarios { run_command }
 import ./command { pantry, with_tool }
 import ./outline { Outline }
 import ./parquet
-import ./samples { any_floor, hexagon, moved, walled }
-import ./surveyor { measured }
+import ./samples { any_floor, hexagon, measured, moved, walled }
 import ./viewer { elements_of, view }
 
 fn numbers(html: Html, anchor: Str = "") -> List<Int> {

@@ -3,9 +3,9 @@ import ./command { closet, hall, outcome, with_tool }
 import ./model { is_within }
 import ./outline { Outline }
 import ./relief { Relief }
-import ./samples { any_floor, walled }
+import ./samples { any_floor, measured, random_room, walled }
 import ./site { Site }
-import ./surveyor { edge_of, measured, random_room }
+import ./surveyor { edge_of }
 
 fn expect_margins(site: Site, edge: [Point]) {
   points = Relief.of(any_floor(site)).points

@@ -3,10 +3,11 @@ import ./command { with_tool }
 import ./outline { Outline }
 import ./pairing { pair }
 import ./samples {
-  Kind, any_floor, fillable, fix_at_random, moved, patch, random_floor, stirred, walled,
+  Kind, any_floor, fillable, fix_at_random, moved, patch, random_floor, random_room, stirred,
+  walled,
 }
 import ./site { Site }
-import ./surveyor { pieces_of, random_room }
+import ./surveyor { pieces_of }
 import ./viewer { view, view_room, wood_colored }
 
 test "the picture shows each piece once, and the legend counts them" (seed: Int, size: u8) {

@@ -1,5 +1,4 @@
-import ./samples { hexagon }
-import ./surveyor { measured }
+import ./samples { hexagon, measured }
 
 fn complaint(text: Str) -> Text {
   _ = parse(text) catch mistake { return "{mistake}" }

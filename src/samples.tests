@@ -1,4 +1,4 @@
-// Outlines and floors for the other modules' tests.
+// Outlines, rooms and floors for the other modules' tests.
 import random
 import ./floor { Floor }
 import ./grid { Direction, Point, Triangle, Wood }
@@ -6,6 +6,7 @@ import ./outline { Outline, Walk }
 import ./pairing { pair }
 import ./site { Site }
 import ./survey { Survey }
+import ./walls { Corner, Walls }
 
 pub fn polygon(sides: [(Size, Direction)]) -> Outline {
   walks = sides.map(((times, direction)) => Walk { times, steps: [direction] })
@@ -90,6 +91,28 @@ pub fn fix_at_random(edit site: Site, seed: Int, attempts: Int) {
 pub fn any_floor(site: Site) -> Floor {
   :filled(floor) = pair(site) else panic("the site can be filled")
   floor
+}
+
+pub fn measured(side: Int, corners: [(Int, Int)]) -> Survey {
+  Survey { side, walls: Walls.join(corners.map(((x, y)) => Corner { x, y })) }
+}
+
+// A room within five sides of zero, which suits surveyor.tests. Its corners are often at round
+// numbers, so that its walls run along grid lines and through grid points. Some rooms are smaller
+// than a piece.
+pub fn random_room(seed: Int) -> Survey {
+  var rng = random.new(seed)
+  side = [10, 11, 75, 100][rng.below(4)]
+  (unit, span) = [(1, 5), (1, 5 * side), (side / 2, 10), (side, 2), (side, 5)][rng.below(5)]
+  count = rng.between(3, 8)
+  loop {
+    corners = List.filled_by(count, _ => {
+      Corner { x: unit * rng.between(-span, span), y: unit * rng.between(-span, span) }
+    })
+
+    walls = Walls.join(corners) catch _ { continue }
+    return Survey { side, walls }
+  }
 }
 
 pub fn walled(survey: Survey) -> Site { Site.within(survey, survey.layout()) }

@@ -4,8 +4,10 @@ import ./command { hall, outcome, with_tool }
 import ./grid { Piece }
 import ./model { all_floors, cubes_on, is_within, moves_with }
 import ./outline { Outline }
-import ./samples { Kind, any_floor, fillable, hexagon, patch, random_floor, stirred, walled }
-import ./surveyor { cubes_above_plain, edge_of, measured, pieces_of, random_room }
+import ./samples {
+  Kind, any_floor, fillable, hexagon, measured, patch, random_floor, random_room, stirred, walled,
+}
+import ./surveyor { cubes_above_plain, edge_of, pieces_of }
 
 fn room(across: Size, rows: Size) -> Floor { any_floor(Site.new(Outline.room(across, rows))) }
 

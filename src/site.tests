@@ -1,6 +1,5 @@
 import ./grid { Direction, Point }
-import ./samples { patch, walled }
-import ./surveyor { measured }
+import ./samples { measured, patch, walled }
 
 test "a piece is only fixed on open triangles inside the outline" {
   var site = Site.new(Outline.room(1, 1))

@@ -1,5 +1,6 @@
 import ./survey { Survey }
-import ./surveyor { plain_pattern, random_room, saw_line }
+import ./samples { random_room }
+import ./surveyor { plain_pattern, saw_line }
 
 fn cut_by(wall: Wall, side: Side) -> List<Piece> {
   var pieces = List<Piece>()

@@ -8,10 +8,10 @@ import ./grid { Piece, Triangle, Wood }
 import ./model { cubes_on, is_within }
 import ./outline { Outline }
 import ./relief { Relief }
-import ./samples { Kind, fillable, moved, random_floor, steps_around, stirred, walled }
+import ./samples { Kind, fillable, moved, random_floor, random_room, steps_around, stirred, walled }
 import ./site { Site }
 import ./survey { Survey }
-import ./surveyor { cubes_above_plain, edge_of, has_mark, mark_of, pieces_of, random_room }
+import ./surveyor { cubes_above_plain, edge_of, has_mark, mark_of, pieces_of }
 import ./viewer { view, view_room }
 
 test "each wood is given its own count, which includes its fixed pieces" with scenarios {

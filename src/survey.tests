@@ -1,4 +1,5 @@
-import ./surveyor { has_mark, mark_of, measured, pieces_of, plain_pattern, random_room }
+import ./samples { measured, random_room }
+import ./surveyor { has_mark, mark_of, pieces_of, plain_pattern }
 
 test "the cut and whole pieces are those that trying every one finds" (seed: Int) {
   survey = random_room(seed)

@@ -1,6 +1,5 @@
 // A slow and obvious account of measured rooms, in millimetres. It uses floats, so it only suits
 // small rooms, where anything within `hair` of a tie is one.
-import random
 import ./grid { Piece, Point }
 import ./survey { Survey }
 import ./walls { Corner, Wall, Walls }
@@ -190,25 +189,4 @@ fn thirds_on(take pieces: List<Piece>) -> Map<Point, Int> {
   }
 
   thirds
-}
-
-pub fn measured(side: Int, corners: [(Int, Int)]) -> Survey {
-  Survey { side, walls: Walls.join(corners.map(((x, y)) => Corner { x, y })) }
-}
-
-// A room within five sides of zero. Its corners are often at round numbers, so that
-// they run along grid lines and through grid points, and some rooms are smaller than a piece.
-pub fn random_room(seed: Int) -> Survey {
-  var rng = random.new(seed)
-  side = [10, 11, 75, 100][rng.below(4)]
-  (unit, span) = [(1, 5), (1, 5 * side), (side / 2, 10), (side, 2), (side, 5)][rng.below(5)]
-  count = rng.between(3, 8)
-  loop {
-    corners = List.filled_by(count, _ => {
-      Corner { x: unit * rng.between(-span, span), y: unit * rng.between(-span, span) }
-    })
-
-    walls = Walls.join(corners) catch _ { continue }
-    return Survey { side, walls }
-  }
 }
