@@ -1,7 +1,8 @@
 // A slow and obvious account of floors, which the other modules' tests compare with.
 import ./floor { Floor }
 import ./grid { Direction, Point, Pointing, Triangle, Wood }
-import ./site { Site }
+import ./site { Border, Site }
+import ./surveyor { edge_of }
 
 pub fn are_neighbors(a: Triangle, b: Triangle) -> Bool {
   a.corners().count(corner => b.corners().has(corner)) == 2
@@ -116,4 +117,14 @@ pub fn is_within(steps: Int, point: Point, edge: [Point]) -> Bool {
     (dx, dy) = (point.x - other.x, point.y - other.y)
     dx.abs() + dy.abs() + (dx + dy).abs() <= 2 * steps
   })
+}
+
+// The `points` of a floor that are in a margin of this many steps.
+pub fn in_margin(points: [Point], border: Border, steps: Int) -> List<Point> {
+  edge = match border {
+    :outline(outline) => outline.points
+    :walls(survey, _) => edge_of(survey)
+  }
+
+  points.filter(point => is_within(steps, point, edge))
 }

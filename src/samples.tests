@@ -117,6 +117,24 @@ pub fn random_room(seed: Int) -> Survey {
 
 pub fn walled(survey: Survey) -> Site { Site.within(survey, survey.layout()) }
 
+// The two kinds of room that can have a margin.
+pub type Room = saw_toothed(across: Size, rows: Size) | measured(Survey)
+
+// A saw-toothed one has up to `most_cubes` each way. It has its own stream of numbers, so that its
+// size isn't tied to what a test goes on to draw from the same seed.
+pub fn any_room(is_measured: Bool, seed: Int, most_cubes: Size = 9) -> Room {
+  if is_measured { return :measured(random_room(seed)) }
+  var rng = random.stream(seed, 1)
+  :saw_toothed(rng.between(1, most_cubes), rng.between(1, most_cubes))
+}
+
+pub fn Room.site(self) -> Site {
+  match self {
+    :saw_toothed(across, rows) => Site.new(Outline.room(across, rows))
+    :measured(survey) => walled(survey)
+  }
+}
+
 pub fn random_floor(edge: Outline, seed: Int) -> Floor { stirred(Site.new(edge), seed) }
 
 // One of the site's floors, after some random flips.

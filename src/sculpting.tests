@@ -2,12 +2,13 @@ import random
 import server/scenarios
 import ./command { hall, outcome, with_tool }
 import ./grid { Piece }
-import ./model { all_floors, cubes_on, is_within, moves_with }
+import ./model { all_floors, cubes_on, in_margin, moves_with }
 import ./outline { Outline }
 import ./samples {
-  Kind, any_floor, fillable, hexagon, measured, patch, random_floor, random_room, stirred, walled,
+  Kind, any_floor, any_room, fillable, hexagon, measured, patch, random_floor, random_room, stirred,
+  walled,
 }
-import ./surveyor { cubes_above_plain, edge_of, pieces_of }
+import ./surveyor { cubes_above_plain, pieces_of }
 
 fn room(across: Size, rows: Size) -> Floor { any_floor(Site.new(Outline.room(across, rows))) }
 
@@ -318,14 +319,8 @@ test "a margin that's clear of a hill or a hollow doesn't change its shape" {
   expect sculpt(paired, hints, margin: each(1, 3)).floor.loose == unframed.loose
 }
 
-// The points of a floor that the model puts in its margin.
 fn frame_of(floor: Floor, steps: Int) -> List<Point> {
-  edge = match floor.site.border {
-    :outline(outline) => outline.points
-    :walls(survey, _) => edge_of(survey)
-  }
-
-  Relief.of(floor).points.keys().filter(point => is_within(steps, point, edge))
+  in_margin(Relief.of(floor).points.keys(), floor.site.border, steps)
 }
 
 test "a wide slope is cut back just as far as the margin needs" {
@@ -360,18 +355,12 @@ test "a hint that no floor meets is cut back for the margin, and has the slopes 
   expect asked.loose == sculpt(paired, [Hint { point, cubes: 2 }], margin: 4).floor.loose
 }
 
-fn any_room(is_measured: Bool, seed: Int) -> Site {
-  var rng = random.new(seed)
-  if is_measured { return walled(random_room(seed)) }
-  Site.new(Outline.room(rng.between(1, 9), rng.between(1, 9)))
-}
-
 test "a margin costs no hint of a real floor, no fixed piece and no wood" (
   is_measured: Bool,
   seed: Int,
 ) {
   set_time_limit(120s)
-  var site = any_room(is_measured, seed), rng = random.new(seed)
+  var site = any_room(is_measured, seed).site(), rng = random.new(seed)
   witness = stirred(site, seed)
   possible = Relief.of(witness)
   for piece in rng.sample(witness.loose.keys(), rng.below(4)) { site.fix(piece) }
@@ -394,7 +383,7 @@ test "if the hints can't all be met, the margin is level after any number of fli
 ) {
   set_time_limit(120s)
   var rng = random.new(seed)
-  (paired, steps) = (any_floor(any_room(is_measured, seed)), rng.between(1, 4))
+  (paired, steps) = (any_floor(any_room(is_measured, seed).site()), rng.between(1, 4))
   var hints = rng.sample(Relief.of(paired).points.keys(), rng.between(1, 9)).map(point => {
     Hint { point, cubes: rng.between(-2, 2), reach: [none, 1, 99][rng.below(3)] }
   })

@@ -4,14 +4,15 @@ import server/scenarios { CommandResult, run_command }
 import ./command { hall, outcome, with_tool }
 import ./cutting
 import ./floor { Floor }
-import ./grid { Piece, Triangle, Wood }
-import ./model { cubes_on, is_within }
+import ./grid { Piece, Point, Triangle, Wood }
+import ./model { cubes_on, in_margin }
 import ./outline { Outline }
 import ./relief { Relief }
-import ./samples { Kind, fillable, moved, random_floor, random_room, steps_around, stirred, walled }
+import ./samples {
+  Kind, Room, any_room, fillable, moved, random_floor, random_room, steps_around, stirred, walled,
+}
 import ./site { Site }
-import ./survey { Survey }
-import ./surveyor { cubes_above_plain, edge_of, has_mark, mark_of, pieces_of }
+import ./surveyor { cubes_above_plain, has_mark, mark_of, pieces_of }
 import ./viewer { view, view_room }
 
 test "each wood is given its own count, which includes its fixed pieces" with scenarios {
@@ -96,12 +97,39 @@ test "the summary ends by saying that the margin gave way" with scenarios {
   })
 }
 
-fn plan_of(survey: Survey) -> Text {
-  "side {survey.side}\nwalls {survey.walls.all.map(wall => "{wall.from}").join(" ")}\n"
+// A generated plan. `shape` is the lines that give its outline or its walls.
+type Sketch {
+  shape: Text,
+  fixed: List<Piece>,
+  hints: List<(Point, Int)>,
+  margin_steps: Int? = none,
 }
 
-fn halves_of(pieces: [Piece]) -> Set<Triangle> {
-  Set.of(pieces.flat_map(piece => [piece.half(:left), piece.half(:right)]))
+fn Sketch.plan(self) -> Text {
+  var plan = copy @shape
+  if @margin_steps is some(steps) { plan.add("margin {steps}\n") }
+  for piece in @fixed { plan.add("fix {piece.wood} {piece.foot}\n") }
+  for (point, cubes) in @hints { plan.add("hint {point} {cubes}\n") }
+  plan
+}
+
+// What the summary should say of the hints, if the picture shows these heights.
+fn Sketch.expected_misses(self, reached: Map<Point, Int>) -> List<Text> {
+  @hints.filter(((point, cubes)) => reached[point] != cubes).map(((point, cubes)) => {
+    "missed the hint at {point}: wanted {cubes}, reached {reached[point]}"
+  })
+}
+
+fn walk_lines(edge: Outline) -> Text {
+  "start {edge.points[0]}\n{steps_around(edge).map(direction => "walk 1 {direction}\n").join("")}"
+}
+
+fn room_lines(room: Room) -> Text {
+  match room {
+    :saw_toothed(across, rows) => "room {across} {rows}\n"
+    :measured(survey) =>
+      "side {survey.side}\nwalls {survey.walls.all.map(wall => "{wall.from}").join(" ")}\n"
+  }
 }
 
 test "the picture is a floor of the plan, and the summary is true of it" (
@@ -120,32 +148,28 @@ test "the picture is a floor of the plan, and the summary is true of it" (
     (point, if is_wild { rng.between(-3, 3) } else { possible[point] })
   })
 
-  var plan = "start {edge.points[0]}\n"
-  for direction in steps_around(edge) { plan.add("walk 1 {direction}\n") }
-  for piece in fixed { plan.add("fix {piece.wood} {piece.foot}\n") }
-  for (point, cubes) in hints { plan.add("hint {point} {cubes}\n") }
+  sketch = Sketch { shape: walk_lines(edge), fixed, hints }
+  arguments = if flip_limit is some(limit) { "- --flips {limit}" } else { "-" }
 
   with_tool(() => {
-    ran = run_command(
-      if flip_limit is some(limit) { "- --flips {limit}" } else { "-" },
-      input: plan,
-    )
+    ran = run_command(arguments, input: sketch.plan())
     expect ran.exit_code == 0
 
     seen = view(ran.stdout, edge).pieces()
     floor = Floor.lay(Site.new(edge), seen) else panic("the picture isn't an exact cover")
     expect fixed.all(piece => seen.has(piece))
 
-    reached = cubes_on(floor)
-    missed = hints.filter(((point, cubes)) => reached[point] != cubes)
+    missed = sketch.expected_misses(cubes_on(floor))
     expect is_wild or flip_limit is not none or missed.is_empty()
 
     lines = ran.stderr.lines().map(line => "{line}")
     expect lines[..3] == Wood.all.map(wood => "{wood}: {seen.count(piece => piece.wood == wood)}")
-    expect lines[4..] == missed.map(((point, cubes)) => {
-      "missed the hint at {point}: wanted {cubes}, reached {reached[point]}"
-    })
+    expect lines[4..] == missed
   })
+}
+
+fn halves_of(pieces: [Piece]) -> Set<Triangle> {
+  Set.of(pieces.flat_map(piece => [piece.half(:left), piece.half(:right)]))
 }
 
 test "the picture fills a measured room once, and the summary and the list are true of it" (
@@ -155,16 +179,15 @@ test "the picture fills a measured room once, and the summary and the list are t
   set_time_limit(120s)
   survey = random_room(seed)
   (cut, whole) = pieces_of(survey)
-  var rng = random.new(seed), plan = plan_of(survey)
+  var rng = random.new(seed)
   fixed = rng.sample(stirred(walled(survey), seed).loose.keys(), rng.below(3))
   hints = rng.sample(cubes_above_plain(cut + whole).keys(), 12)
     .filter(point => has_mark(survey.walls, mark_of(point, survey.side)))
     .map(point => (point, rng.between(-2, 1)))
-  for piece in fixed { plan.add("fix {piece.wood} {piece.foot}\n") }
-  for (point, cubes) in hints { plan.add("hint {point} {cubes}\n") }
+  sketch = Sketch { shape: room_lines(:measured(survey)), fixed, hints }
 
   with_tool(() => {
-    ran = run_command("- --guide --flips {flip_limit}", input: plan)
+    ran = run_command("- --guide --flips {flip_limit}", input: sketch.plan())
     expect ran.exit_code == 0
 
     picture = view_room(ran.stdout, survey)
@@ -175,15 +198,10 @@ test "the picture fills a measured room once, and the summary and the list are t
 
     lines = ran.stderr.lines().map(line => "{line}")
     expect lines[..3] == picture.entries().map(((_, label)) => label)
+    expect lines[4..] == sketch.expected_misses(cubes_above_plain(seen))
 
-    listed = run_command("- --cuts --flips {flip_limit}", input: plan)
+    listed = run_command("- --cuts --flips {flip_limit}", input: sketch.plan())
     expect listed == CommandResult { stdout: cutting.list(survey), stderr: ran.stderr }
-
-    reached = cubes_above_plain(seen)
-    missed = hints.filter(((point, cubes)) => reached[point] != cubes)
-    expect lines[4..] == missed.map(((point, cubes)) => {
-      "missed the hint at {point}: wanted {cubes}, reached {reached[point]}"
-    })
   })
 }
 
@@ -193,42 +211,33 @@ test "the summary counts just the points of the margin that the picture has off 
 ) with scenarios {
   set_time_limit(120s)
   var rng = random.new(seed)
-  (across, rows, steps) = (rng.between(1, 6), rng.between(1, 6), rng.between(1, 3))
-  (survey, outline) = (random_room(seed), Outline.room(across, rows))
-  site = if is_measured { walled(survey) } else { Site.new(outline) }
-  edge = if is_measured { edge_of(survey) } else { outline.points }
+  (room, steps) = (any_room(is_measured, seed, most_cubes: 6), rng.between(1, 3))
+  site = room.site()
 
   // Pieces and hints from a real floor are what a margin gives way to.
   witness = stirred(site, seed)
   possible = Relief.of(witness)
-  var plan = if is_measured { plan_of(survey) } else { "room {across} {rows}\n" }
-  plan.add("margin {steps}\n")
-  for piece in rng.sample(witness.loose.keys(), rng.below(4)) {
-    plan.add("fix {piece.wood} {piece.foot}\n")
-  }
-
-  hinted = rng.sample(possible.points.keys().filter(point => site.has_point(point)), rng.below(20))
-  for point in hinted { plan.add("hint {point} {possible.cubes(point)}\n") }
+  fixed = rng.sample(witness.loose.keys(), rng.below(4))
+  hints = rng.sample(possible.points.keys().filter(point => site.has_point(point)), rng.below(20))
+    .map(point => (point, possible.cubes(point)))
+  sketch = Sketch { shape: room_lines(room), fixed, hints, margin_steps: steps }
   arguments = ["-", "- --flips 0", "- --flips 2"][rng.below(3)]
 
   with_tool(() => {
-    ran = run_command(arguments, input: plan)
+    ran = run_command(arguments, input: sketch.plan())
     expect ran.exit_code == 0
     if is_measured {
-      expect run_command("{arguments} --cuts", input: plan).stderr == ran.stderr
+      expect run_command("{arguments} --cuts", input: sketch.plan()).stderr == ran.stderr
     }
 
-    reached = if is_measured {
-      cubes_above_plain(view_room(ran.stdout, survey).pieces())
-    } else {
-      cubes_on(Floor.lay(site, view(ran.stdout, outline).pieces()) else panic("it's a floor"))
+    reached = match site.border {
+      :walls(survey, _) => cubes_above_plain(view_room(ran.stdout, survey).pieces())
+      :outline(outline) =>
+        cubes_on(Floor.lay(site, view(ran.stdout, outline).pieces()) else panic("it's a floor"))
     }
 
-    var expected = hinted.filter(point => reached[point] != possible.cubes(point)).map(point => {
-      "missed the hint at {point}: wanted {possible.cubes(point)}, reached {reached[point]}"
-    })
-
-    off = reached.keys().filter(point => reached[point] != 0 and is_within(steps, point, edge))
+    var expected = sketch.expected_misses(reached)
+    off = in_margin(reached.keys(), site.border, steps).filter(point => reached[point] != 0)
     if off.map(point => (point.x, point.row())).sorted() is [(column, row), ..] {
       expected.push("the margin gave way at {off.size} of its points, starting at {column},{row}")
     }
