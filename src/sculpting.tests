@@ -26,20 +26,33 @@ test "with no hints, a room is the familiar pattern of whole cubes" {
   }
 }
 
-test "hints and fixed pieces that are taken from a real floor are all met" (kind: Kind, seed: Int) {
-  edge = fillable(kind, seed)
-  witness = random_floor(edge, seed)
+// Hints at some of a real floor's points, for the heights that it has there.
+fn hints_from(witness: Floor, edit rng: random.Rng) -> List<Hint> {
   heights = Relief.of(witness)
-  var rng = random.new(seed), site = Site.new(edge)
-  for piece in rng.sample(witness.pieces(), rng.below(4)) { site.fix(piece) }
-  hints = rng.sample(heights.points.keys(), rng.below(12)).map(point => {
+  rng.sample(heights.points.keys(), rng.below(12)).map(point => {
     Hint { point, cubes: heights.cubes(point), reach: rng.between(1, 20) }
   })
+}
 
-  floor = sculpt(any_floor(site), hints).floor
-  expect hints.all(hint => Relief.of(floor).cubes(hint.point) == hint.cubes)
+// Fixes a few of a real floor's pieces, and sculpts its site toward hints that it meets. Fails the
+// test unless the new floor has them all too, and the same woods.
+fn sculpt_like(witness: Floor, hints: [Hint], edit rng: random.Rng, margin: Size? = none) -> Floor {
+  var site = copy witness.site
+  for piece in rng.sample(witness.loose.keys(), rng.below(4)) { site.fix(piece) }
+
+  floor = sculpt(any_floor(site), hints, none, margin).floor
+  reached = Relief.of(floor)
+  expect hints.all(hint => reached.cubes(hint.point) == hint.cubes)
   expect site.fixed.all(piece => floor.pieces().has(piece))
   expect Wood.all.all(wood => floor.count(wood) == witness.count(wood))
+  floor
+}
+
+test "hints and fixed pieces that are taken from a real floor are all met" (kind: Kind, seed: Int) {
+  var rng = random.new(seed)
+  witness = random_floor(fillable(kind, seed), seed)
+  hints = hints_from(witness, edit rng)
+  _ = sculpt_like(witness, hints, edit rng)
 }
 
 // Few enough floors fit these to try them all.
@@ -291,13 +304,12 @@ test "with no hints, a measured room is the plain pattern at height 0" (seed: In
 }
 
 test "hints and fixed pieces from a real floor of a measured room are all met" (seed: Int) {
-  var site = walled(random_room(seed)), rng = random.new(seed)
-  witness = stirred(site, seed)
+  var rng = random.new(seed)
+  witness = stirred(walled(random_room(seed)), seed)
   possible = cubes_above_plain(witness.pieces())
-  for piece in rng.sample(witness.loose.keys(), rng.below(4)) { site.fix(piece) }
   hints = rng.sample(possible.keys(), 30).map(point => Hint { point, cubes: possible[point] })
 
-  floor = sculpt(any_floor(site), hints).floor
+  floor = sculpt_like(witness, hints, edit rng)
   (reached, relief) = (cubes_above_plain(floor.pieces()), Relief.of(floor))
   expect hints.all(hint => reached[hint.point] == hint.cubes)
   expect Map.of(relief.points.keys(), point => (point, relief.cubes(point))) == reached
@@ -360,19 +372,10 @@ test "a margin costs no hint of a real floor, no fixed piece and no wood" (
   seed: Int,
 ) {
   set_time_limit(120s)
-  var site = any_room(is_measured, seed).site(), rng = random.new(seed)
-  witness = stirred(site, seed)
-  possible = Relief.of(witness)
-  for piece in rng.sample(witness.loose.keys(), rng.below(4)) { site.fix(piece) }
-  hints = rng.sample(possible.points.keys(), rng.below(12)).map(point => {
-    Hint { point, cubes: possible.cubes(point), reach: rng.between(1, 20) }
-  })
-
-  floor = sculpt(any_floor(site), hints, margin: rng.between(1, 6)).floor
-  reached = Relief.of(floor)
-  expect hints.all(hint => reached.cubes(hint.point) == hint.cubes)
-  expect site.fixed.all(piece => floor.pieces().has(piece))
-  expect Wood.all.all(wood => floor.count(wood) == witness.count(wood))
+  var rng = random.new(seed)
+  witness = stirred(any_room(is_measured, seed).site(), seed)
+  (hints, steps) = (hints_from(witness, edit rng), rng.between(1, 6))
+  site = sculpt_like(witness, hints, edit rng, steps).site
   expect sculpt(any_floor(site), [], margin: rng.between(1, 6)).flips == Flips {}
 }
 
