@@ -1,25 +1,21 @@
 #!/bin/sh
 # Runs large measured rooms through the built program, $PROGRAM. It runs in an empty folder.
 set -eu
+. "$(dirname "$0")/expect.sh"
 
-# Lists the cuts for the file `plan` in the file `out`, and checks the exit code.
-expect_exit() {
-  code=0
-  timeout 60 "$PROGRAM" plan --cuts > out 2> err || code=$?
-  [ "$code" = "$1" ] || { echo "expected exit code $1, but got $code: $(cat err)"; exit 1; }
-}
+list_cuts() { timeout 60 "$PROGRAM" plan --cuts; }
 
 expect_too_large() {
-  expect_exit 2
-  grep 'too large: a floor can have at most 3000000 pieces' err
+  expect_exit 2 list_cuts
+  expect_text err 'too large: a floor can have at most 3000000 pieces'
   [ ! -s out ]
 }
 
 expect_every_piece_listed() {
-  expect_exit 0
+  expect_exit 0 list_cuts
   for wood in maple cherry walnut; do
     listed=$(awk -v wood=$wood '$2 == wood { count += $1 } END { print count }' out)
-    grep -F "$wood: $listed (0 whole, $listed cut)" err
+    expect_text err "$wood: $listed (0 whole, $listed cut)"
   done
 }
 
