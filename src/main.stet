@@ -4,17 +4,14 @@ import io
 import system
 import ./cutting
 import ./diagram
-import ./grid { Point, Wood }
 import ./guide
-import ./landscape { Hint }
-import ./margin { margin_of }
 import ./pairing { pair }
 import ./parquet
 import ./plan { Plan }
-import ./relief { Relief }
-import ./sculpting { Sculpture, sculpt }
+import ./sculpting { sculpt }
 import ./shortage { is_impossible }
 import ./site { Site }
+import ./summary
 import ./survey { Survey }
 
 // Fills a plan's outline with a tumbling block floor, and draws it as SVG.
@@ -79,84 +76,6 @@ fn write_product(options: Options, text: Str) {
   io.save_or_print(options.out?.path(), add => add(text)) catch e { fail not_written(options, e) }
 }
 
-fn summary(sculpture: Sculpture, hints: [Hint], margin: Size?) -> List<Text> {
-  // Each wood has a line with the number of its own pieces, and within walls, how many are cut.
-  claim every wood: Wood {
-    count = sculpture.floor.pieces().count(piece => piece.wood == wood)
-    cut = sculpture.floor.site.cut.count(piece => piece.wood == wood)
-    result[Int(wood)] == match sculpture.floor.site.border {
-      :outline(_) => "{wood}: {count}"
-      :walls(_, _) => "{wood}: {count} ({count - cut} whole, {cut} cut)"
-    }
-  }
-
-  // The counts and the flips are followed by all of this floor's misses, and then by any breach of
-  // its margin.
-  claim if Relief.of(sculpture.floor) returns relief {
-    result[Wood.all.size + 1..]
-      == misses(relief, hints) + match margin {
-        some(steps) =>
-          breach(relief, margin_of(relief.points, sculpture.floor.site.border.rim(), steps))
-        none => []
-      }
-  }
-
-  Sculpture { floor, flips } = sculpture
-  var lines = Wood.all.map(wood => "{wood}: {floor.count(wood)}{floor.breakdown(wood)}")
-  lines.push("flips: {flips.total()} ({flips.added} added a cube, {flips.removed} removed one)")
-  relief = Relief.of(floor)
-  lines += misses(relief, hints)
-  steps = margin else return lines
-  lines + breach(relief, margin_of(relief.points, floor.site.border.rim(), steps))
-}
-
-fn misses(relief: Relief, hints: [Hint]) -> List<Text> {
-  // Every missed hint is reported, with the height that it reached, and no other hint is.
-  claim every hint in hints {
-    reached = relief.cubes(hint.point)
-    reached == hint.cubes or result.has(describe_miss(hint, reached))
-  }
-
-  claim result.size == hints.count(hint => relief.cubes(hint.point) != hint.cubes)
-
-  var lines = List<Text>()
-  for hint in hints {
-    reached = relief.cubes(hint.point)
-    if reached != hint.cubes { lines.push(describe_miss(hint, reached)) }
-  }
-
-  lines
-}
-
-fn describe_miss(hint: Hint, reached: Int) -> Text {
-  "missed the hint at {hint.point}: wanted {hint.cubes}, reached {reached}"
-}
-
-// `frame` is the points of the margin.
-fn breach(relief: Relief, frame: [Point]) -> List<Text> {
-  // There's a line if any of them is off the ground, and only then.
-  claim result.size == Int(frame.any(point => relief.cubes(point) != 0))
-
-  // It counts them all, and names the first by column and then row.
-  claim every line in result {
-    moved = frame.filter(point => relief.cubes(point) != 0)
-    any first in moved {
-      line == describe_breach(moved.size, first)
-        and moved.all(
-          point => first.x < point.x or (first.x == point.x and first.row() <= point.row())
-        )
-    }
-  }
-
-  moved = frame.filter(point => relief.cubes(point) != 0)
-  first = moved.min_by(point => (point.x, point.row())) else return []
-  [describe_breach(moved.size, first)]
-}
-
-fn describe_breach(count: Int, first: Point) -> Text {
-  "the margin gave way at {count} of its points, starting at {first}"
-}
-
 fn run(options: Options) {
   // The floor that's drawn has the plan's outline and fixed pieces.
   claim before parquet.draw(drawn, _) {
@@ -174,7 +93,7 @@ fn run(options: Options) {
   }
 
   // The summary is of that same floor, and of all the plan's hints and its margin.
-  claim before summary(summarized, checked, steps) {
+  claim before summary.lines_for(summarized, checked, steps) {
     (options.cuts
         or (last parquet.draw(drawn, _) returned _ and identical(drawn, summarized.floor)))
       and last read_plan returned given
@@ -183,7 +102,7 @@ fn run(options: Options) {
   }
 
   // With a cutting list, it's of the floor that would have been drawn.
-  claim before summary(summarized, _, _) {
+  claim before summary.lines_for(summarized, _, _) {
     last sculpt(_, wanted, limit, steps) returned shaped
       and identical(summarized, shaped)
       and limit == options.flips
@@ -211,7 +130,10 @@ fn run(options: Options) {
 
   // Those are what the user is given.
   claim if succeeds { write_product returned _ and io.print_error called }
-  claim before io.print_error(text) { last summary returned lines and text == lines.join("\n") }
+  claim before io.print_error(text) {
+    last summary.lines_for returned lines and text == lines.join("\n")
+  }
+
   claim before write_product(_, text) {
     if options.cuts {
       last cutting.list returned list and text == list
@@ -233,7 +155,7 @@ fn run(options: Options) {
         write_product(options, parquet.draw(sculpture.floor, overlays))
       }
 
-      io.print_error(summary(sculpture, hints, margin).join("\n"))
+      io.print_error(summary.lines_for(sculpture, hints, margin).join("\n"))
     }
     :impossible(shortage) => {
       if not options.cuts { write_product(options, diagram.draw(site, shortage)) }

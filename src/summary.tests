@@ -4,10 +4,9 @@ import server/scenarios { CommandResult, run_command }
 import ./command { hall, outcome, with_tool }
 import ./cutting
 import ./floor { Floor }
-import ./grid { Piece, Point, Triangle, Wood }
+import ./grid { Piece, Triangle }
 import ./model { cubes_on, in_margin }
 import ./outline { Outline }
-import ./relief { Relief }
 import ./samples {
   Kind, Room, any_room, fillable, moved, random_floor, random_room, steps_around, stirred, walled,
 }
