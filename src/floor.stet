@@ -48,12 +48,6 @@ pub fn Floor.count(self, wood: Wood) -> Int {
     + @loose.count(piece => piece.wood == wood)
 }
 
-// What follows a wood's count in the summary and the legend.
-pub fn Floor.breakdown(self, wood: Wood) -> Text {
-  cut = @site.cut.count(piece => piece.wood == wood)
-  if @site.border is :walls(_, _) { " ({@count(wood) - cut} whole, {cut} cut)" } else { "" }
-}
-
 // The six triangles around a point can be filled in two ways, which look like a cube and like the
 // nook that a cube would sit in. Half a turn changes one into the other.
 pub type Flip = add_cube | remove_cube

@@ -92,20 +92,20 @@ pub fn polygon(corners: [Spot]) -> Text {
   "M{corners.map(corner => "{corner.x} {corner.y}").join("L")}Z"
 }
 
-// An entry in the legend. Its swatch is a shape with these corners. A note follows the label, and
-// the legend's box is widened to make room for it.
-pub data Entry { swatch: Html, corners: List<Spot>, label: Text, note: Text = "" }
+// An entry in the legend. Its swatch is a shape with these corners. The legend's box has room for a
+// short label, and is widened for the `extra_letters` of a long one.
+pub data Entry { swatch: Html, corners: List<Spot>, label: Text, extra_letters: Size = 0 }
 
 pub fn Page.svg(self, title: Str, layers: [Html], legend: [Entry]) -> Text {
   var entries = List<Html>(), widening = 0
   for index, entry in legend {
     x = (2 * index + 1) * legend_width / (2 * legend.size) - 40 + widening
-    widening += legend_letter_width * entry.note.size
+    widening += legend_letter_width * entry.extra_letters
     (_, right) = extent(entry.corners.map(corner => corner.x))
     (top, bottom) = extent(entry.corners.map(corner => corner.y))
     entries.push("""
       <g transform="translate({x} 18) scale(0.7) translate({-right} {-(top + bottom) / 2})">{entry.swatch}</g>
-      <text x="{x + 10}" y="23">{entry.label}{entry.note}</text>
+      <text x="{x + 10}" y="23">{entry.label}</text>
 
       """)
   }

@@ -4,6 +4,7 @@ import random
 import ./floor { Floor }
 import ./grid { Piece, Point, Wood }
 import ./page { Entry, Page, Spot, polygon, spot_of }
+import ./tally { Tally }
 
 // Each wood is drawn this many ways, as if cut from different boards.
 const board_count = 12
@@ -16,19 +17,23 @@ table color(wood: Wood) -> [Int; 3] {
 
 pub fn draw(floor: Floor, overlays: [Html] = []) -> Text {
   page = Page.around(floor.site.border.rim())
-  legend = Wood.all.map(wood => Entry {
-    swatch: use_board(wood, 0, Spot { x: 0, y: 0 }),
-    corners: ring_of(wood),
-    label: "{wood}: {floor.count(wood)}",
-    note: floor.breakdown(wood),
-  })
-
+  legend = Wood.all.map(wood => entry(floor, wood))
   edge: Html = """
     <path d="{page.path_along(floor.site.border)}" fill="#33241a" stroke="#33241a" stroke-width="7"/>
 
     """
   layers: List<Html> = [boards(), edge, page.trim(laid(page, floor.pieces()), floor.site.border)]
   page.svg("Tumbling block floor", layers + overlays, legend)
+}
+
+fn entry(floor: Floor, wood: Wood) -> Entry {
+  tally = Tally.of(floor, wood)
+  Entry {
+    swatch: use_board(wood, 0, Spot { x: 0, y: 0 }),
+    corners: ring_of(wood),
+    label: tally.line(),
+    extra_letters: tally.breakdown().size,
+  }
 }
 
 fn laid(page: Page, pieces: [Piece]) -> Html {

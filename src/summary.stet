@@ -4,6 +4,7 @@ import ./landscape { Hint }
 import ./margin { margin_of }
 import ./relief { Relief }
 import ./sculpting { Sculpture }
+import ./tally { Tally }
 
 pub fn lines_for(sculpture: Sculpture, hints: [Hint], margin: Size?) -> List<Text> {
   // Each wood has a line with the number of its own pieces, and within walls, how many are cut.
@@ -28,7 +29,7 @@ pub fn lines_for(sculpture: Sculpture, hints: [Hint], margin: Size?) -> List<Tex
   }
 
   Sculpture { floor, flips } = sculpture
-  var lines = Wood.all.map(wood => "{wood}: {floor.count(wood)}{floor.breakdown(wood)}")
+  var lines = Wood.all.map(wood => Tally.of(floor, wood).line())
   lines.push("flips: {flips.total()} ({flips.added} added a cube, {flips.removed} removed one)")
   relief = Relief.of(floor)
   lines += misses(relief, hints)
