@@ -77,39 +77,39 @@ fn write_product(options: Options, text: Str) {
 }
 
 fn run(options: Options) {
-  // The floor that's drawn has the plan's outline and fixed pieces.
-  claim before parquet.draw(drawn, _) {
-    last read_plan returned given and identical(drawn.site, given.site)
-  }
+  // There's only one plan, so the claims below are all about the same one.
+  claim read_plan.calls.size <= 1
 
-  // It was shaped by all the plan's hints and its margin, for as many flips as the user allowed.
-  claim before parquet.draw(drawn, _) {
-    last sculpt(_, wanted, limit, steps) returned shaped
-      and identical(drawn, shaped.floor)
-      and limit == options.flips
-      and last read_plan returned given
+  // A floor is shaped by all the plan's hints and its margin, for as many flips as were allowed.
+  claim before sculpt(_, wanted, limit, steps) {
+    last read_plan returned given
       and wanted == given.hints
       and steps == given.margin
+      and limit == options.flips
   }
 
-  // The summary is of that same floor, and of all the plan's hints and its margin.
-  claim before summary.lines_for(summarized, checked, steps) {
-    (options.cuts
-        or (last parquet.draw(drawn, _) returned _ and identical(drawn, summarized.floor)))
+  // That's the floor that's drawn, and it has the plan's outline and fixed pieces.
+  claim before parquet.draw(drawn, _) {
+    last sculpt returned shaped
+      and identical(drawn, shaped.floor)
       and last read_plan returned given
+      and identical(drawn.site, given.site)
+  }
+
+  // The summary is of that floor too, even if a list takes the picture's place.
+  claim before summary.lines_for(summarized, _, _) {
+    last sculpt returned shaped
+      and identical(summarized, shaped)
+      and (options.cuts
+        or (last parquet.draw(drawn, _) returned _ and identical(drawn, summarized.floor)))
+  }
+
+  // It's measured against the whole plan.
+  claim before summary.lines_for(summarized, checked, steps) {
+    last read_plan returned given
+      and identical(summarized.floor.site, given.site)
       and checked == given.hints
       and steps == given.margin
-  }
-
-  // With a cutting list, it's of the floor that would have been drawn.
-  claim before summary.lines_for(summarized, _, _) {
-    last sculpt(_, wanted, limit, steps) returned shaped
-      and identical(summarized, shaped)
-      and limit == options.flips
-      and last read_plan returned given
-      and wanted == given.hints
-      and steps == given.margin
-      and identical(summarized.floor.site, given.site)
   }
 
   // The list is made from the plan's own measurements, and only if a floor fits.
