@@ -84,7 +84,7 @@ fn run(options: Options) {
   claim before sculpt(_, wanted, limit, steps) {
     last read_plan returned given
       and wanted == given.hints
-      and steps == given.margin
+      and steps == given.margin_steps
       and limit == options.flips
   }
 
@@ -109,7 +109,7 @@ fn run(options: Options) {
     last read_plan returned given
       and identical(summarized.floor.site, given.site)
       and checked == given.hints
-      and steps == given.margin
+      and steps == given.margin_steps
   }
 
   // The list is made from the plan's own measurements, and only if a floor fits.
@@ -143,11 +143,11 @@ fn run(options: Options) {
     }
   }
 
-  Plan { site, hints, margin } = read_plan(options)
+  Plan { site, hints, margin_steps } = read_plan(options)
   to_list: Survey? = if options.cuts { survey_of(site) } else { none }
   match pair(site) {
     :filled(paired) => {
-      sculpture = sculpt(paired, hints, options.flips, margin)
+      sculpture = sculpt(paired, hints, options.flips, margin_steps)
       if to_list is some(survey) {
         write_product(options, cutting.list(survey))
       } else {
@@ -155,7 +155,7 @@ fn run(options: Options) {
         write_product(options, parquet.draw(sculpture.floor, overlays))
       }
 
-      io.print_error(summary.lines_for(sculpture, hints, margin).join("\n"))
+      io.print_error(summary.lines_for(sculpture, hints, margin_steps).join("\n"))
     }
     :impossible(shortage) => {
       if not options.cuts { write_product(options, diagram.draw(site, shortage)) }

@@ -1,22 +1,27 @@
 // The frame of plain cubes that a plan can ask for around its hills.
 import ./grid { Direction, Point }
+import ./relief { Relief }
+import ./site { Site }
 
-// The floor's `points` that are this many steps or fewer from its rim. Only steps within the floor
-// are tried, since any way out of it leads through the rim.
-pub fn margin_of(points: Set<Point>, rim: [Point], steps: Size) -> List<Point> {
-  var margin = Set.of(rim), done = 0
+// The points that are `margin_steps` or fewer from the site's rim. The relief of any of its floors
+// will do. Only steps within the floor are tried, since any way out of it leads through the rim.
+pub fn points_in_margin(site: Site, relief: Relief, margin_steps: Size?) -> List<Point> {
+  claim if margin_steps is none { result.is_empty() }
+
+  steps = margin_steps else return []
+  var found = Set.of(site.border.rim()), done = 0
   for _ in 0..steps {
-    reached = margin.size
+    reached = found.size
     if done == reached { break }
     for index in done..reached {
       for direction in Direction.all {
-        next = margin.key_at(index).step(direction)
-        if points.has(next) { margin.add(next) }
+        next = found.key_at(index).step(direction)
+        if relief.points.has(next) { found.add(next) }
       }
     }
 
     done = reached
   }
 
-  margin.into_list()
+  found.into_list()
 }

@@ -2,16 +2,14 @@ import server/scenarios { run_command }
 import ./command { closet, hall, outcome, with_tool }
 import ./model { is_within }
 import ./outline { Outline }
-import ./relief { Relief }
 import ./samples { any_floor, measured, random_room, walled }
-import ./site { Site }
 import ./surveyor { edge_of }
 
 fn expect_margins(site: Site, edge: [Point]) {
-  points = Relief.of(any_floor(site)).points
+  relief = Relief.of(any_floor(site))
   for steps in [1, 2, 3, 1_000_000_000] {
-    expected = points.keys().filter(point => is_within(steps, point, edge))
-    expect Set.of(margin_of(points, site.border.rim(), steps)) == Set.of(expected)
+    expected = relief.points.keys().filter(point => is_within(steps, point, edge))
+    expect Set.of(points_in_margin(site, relief, steps)) == Set.of(expected)
   }
 }
 
@@ -53,8 +51,8 @@ test "a margin stops the slopes, and changes no count and no cut" with scenarios
     expect ran.stderr.lines()[..3] == run_command("-", input: before + after).stderr.lines()[..3]
 
     listed = run_command("- --cuts", input: given)
-    unframed = run_command("- --cuts", input: before + after)
-    expect listed.exit_code == unframed.exit_code and listed.stdout == unframed.stdout
+    marginless = run_command("- --cuts", input: before + after)
+    expect listed.exit_code == marginless.exit_code and listed.stdout == marginless.stdout
   })
 }
 

@@ -32,16 +32,16 @@ pub fn Page.around(rim: [Point]) -> Page {
   spots = rim.map(spot_of)
   (left, right) = extent(spots.map(spot => spot.x))
   (top, bottom) = extent(spots.map(spot => spot.y))
-  margin = 65 + max(right - left, bottom - top) / 25
-  width = max(right - left + 2 * margin, legend_width)
+  padding = 65 + max(right - left, bottom - top) / 25
+  width = max(right - left + 2 * padding, legend_width)
   Page {
-    origin: Spot { x: (width - left - right) / 2, y: margin - top },
+    origin: Spot { x: (width - left - right) / 2, y: padding - top },
     width,
-    legend_top: bottom - top + 2 * margin,
+    legend_top: bottom - top + 2 * padding,
   }
 }
 
-// A font size that can be read when the whole page is in view, and that fits in the margin.
+// A font size that can be read when the whole page is in view, and that fits in the padding.
 pub fn Page.text_size(self) -> Int { 6 + max(@width, @legend_top) / 90 }
 
 // The least and the greatest.

@@ -7,8 +7,7 @@ import ./stretch { Side, max_side, min_side }
 import ./survey { Survey }
 import ./walls { Corner, Walls, max_millimetres }
 
-// `margin` is in steps.
-pub data Plan { site: Site, hints: List<Hint>, margin: Size? }
+pub data Plan { site: Site, hints: List<Hint>, margin_steps: Size? }
 
 // `line` is none if no one line is at fault.
 pub data Mistake { line: Int?, message: Text }
@@ -40,7 +39,7 @@ type Shape =
 type Draft {
   shape: Shape? = none,
   side: Side? = none,
-  margin: Size? = none,
+  margin_steps: Size? = none,
   fixed: List<(Int, Piece)> = [],
   hints: List<(Int, Hint)> = [],
 }
@@ -57,7 +56,7 @@ pub fn parse(text: Str) -> Plan {
     }
   }
 
-  if draft.margin is not none and draft.shape is some(:walked(_, _)) {
+  if draft.margin_steps is not none and draft.shape is some(:walked(_, _)) {
     fail Mistake { line: none, message: "`margin` needs `room` or `walls`" }
   }
 
@@ -77,7 +76,7 @@ pub fn parse(text: Str) -> Plan {
     }
   }
 
-  Plan { site, hints: draft.hints.map(entry => entry.1), margin: draft.margin }
+  Plan { site, hints: draft.hints.map(entry => entry.1), margin_steps: draft.margin_steps }
 }
 
 fn Draft.add(edit self, line: Int, words: [Str]) {
@@ -97,8 +96,8 @@ fn Draft.add(edit self, line: Int, words: [Str]) {
     }
     (:walls, [_, _, _, ..]) => @begin(:measured(parse_walls(words[1..])))
     (:margin, [steps]) => {
-      if @margin is not none { fail Slip { message: "the plan already has a `margin`" } }
-      @margin = parse_count(steps)
+      if @margin_steps is not none { fail Slip { message: "the plan already has a `margin`" } }
+      @margin_steps = parse_count(steps)
     }
     (:fix, [wood, foot]) => {
       @fixed.push((line, Piece { wood: parse_wood(wood), foot: parse_point(foot) }))

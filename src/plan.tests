@@ -118,9 +118,9 @@ test "a hint may be on a wall, but not on a corner that's sawn off" {
 
 test "a `margin` comes once, anywhere, with `room` or `walls`" {
   (outline, steps) = (each("room 1 1", "side 100\n{box}"), each(1, 1_000_000_000))
-  expect parse(outline).margin is none
-  expect parse("margin {steps}\n{outline}").margin == steps
-  expect parse("{outline}\nmargin {steps}").margin == steps
+  expect parse(outline).margin_steps is none
+  expect parse("margin {steps}\n{outline}").margin_steps == steps
+  expect parse("{outline}\nmargin {steps}").margin_steps == steps
 }
 
 test "each mistake in a `margin` is explained" {

@@ -3,7 +3,7 @@ import ./fitting { Wish, fit }
 import ./floor { Floor }
 import ./grid { Direction, Point, Wood }
 import ./landscape { Hint, height_at }
-import ./margin { margin_of }
+import ./margin { points_in_margin }
 import ./relief { Relief, thirds_per_cube }
 import ./site { Site }
 
@@ -14,17 +14,17 @@ pub fn Flips.total(self) -> Int { @added + @removed }
 pub data Sculpture { floor: Floor, flips: Flips }
 
 // Lays the plain pattern where `paired` was, and flips it into the landscape. Each hint has to be
-// at a point of the floor. `margin` is in steps.
+// at a point of the floor.
 pub fn sculpt(
   paired: Floor,
   hints: [Hint],
   flip_limit: Int? = none,
-  margin: Size? = none,
+  margin_steps: Size? = none,
 ) -> Sculpture {
   claim identical(result.floor.site, paired.site)
 
   site = paired.site
-  goal = goal_for(site, Relief.of(paired), hints, margin)
+  goal = goal_for(site, Relief.of(paired), hints, margin_steps)
   var floor = starting_heights(site, goal).floor(site) else panic("fitted heights make a floor")
   flips = flip_toward(edit floor, goal, flip_limit)
   Sculpture { floor, flips }
@@ -32,25 +32,27 @@ pub fn sculpt(
 
 // The hints and the margin are settled first and then held, so that the slopes between them can't
 // pull one away.
-fn goal_for(site: Site, from: Relief, hints: [Hint], margin: Size?) -> Relief {
+fn goal_for(site: Site, from: Relief, hints: [Hint], margin_steps: Size?) -> Relief {
   summits = fit(site, from, [], wishes_of(hints))
-  steps = margin else return fit(site, summits, points_of(hints), slopes_around(summits, hints))
+  if margin_steps is none {
+    return fit(site, summits, points_of(hints), slopes_around(summits, hints))
+  }
 
-  frame = margin_of(from.points, site.border.rim(), steps)
-  framed = with_frame(site, summits, hints, frame)
+  margin_points = points_in_margin(site, from, margin_steps)
+  framed = with_frame(site, summits, hints, margin_points)
 
   // The slopes are rounded as they would be with no margin, so that they keep their shape.
   slopes = slopes_around(framed, hints).map(wish => wish.rounded(summits))
-  fit(site, framed, points_of(hints) + frame, slopes)
+  fit(site, framed, points_of(hints) + margin_points, slopes)
 }
 
-// If some floor meets all the hints, the user has to get one, so the frame is only as level as they
-// allow. Otherwise it comes first, and cuts them back.
-fn with_frame(site: Site, summits: Relief, hints: [Hint], frame: [Point]) -> Relief {
+// If some floor meets all the hints, the user has to get one, so the margin is only as level as
+// they allow. Otherwise it comes first, and cuts them back.
+fn with_frame(site: Site, summits: Relief, hints: [Hint], margin_points: [Point]) -> Relief {
   if hints.all(hint => summits.cubes(hint.point) == hint.cubes) {
-    fit(site, summits, points_of(hints), ground_at(frame))
+    fit(site, summits, points_of(hints), ground_at(margin_points))
   } else {
-    fit(site, fit(site, summits, [], ground_at(frame)), frame, wishes_of(hints))
+    fit(site, fit(site, summits, [], ground_at(margin_points)), margin_points, wishes_of(hints))
   }
 }
 

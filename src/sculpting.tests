@@ -36,11 +36,16 @@ fn hints_from(witness: Floor, edit rng: random.Rng) -> List<Hint> {
 
 // Fixes a few of a real floor's pieces, and sculpts its site toward hints that it meets. Fails the
 // test unless the new floor has them all too, and the same woods.
-fn sculpt_like(witness: Floor, hints: [Hint], edit rng: random.Rng, margin: Size? = none) -> Floor {
+fn sculpt_like(
+  witness: Floor,
+  hints: [Hint],
+  edit rng: random.Rng,
+  margin_steps: Size? = none,
+) -> Floor {
   var site = copy witness.site
   for piece in rng.sample(witness.loose.keys(), rng.below(4)) { site.fix(piece) }
 
-  floor = sculpt(any_floor(site), hints, none, margin).floor
+  floor = sculpt(any_floor(site), hints, none, margin_steps).floor
   reached = Relief.of(floor)
   expect hints.all(hint => reached.cubes(hint.point) == hint.cubes)
   expect site.fixed.all(piece => floor.pieces().has(piece))
@@ -253,7 +258,7 @@ test "the reach of a hill or hollow that gets none of its height makes no differ
   // A hexagon's walls can force a point to the wrong side of the ground.
   var rng = random.new(seed)
   var site = Site.new(if is_hexagon { hexagon(9) } else { Outline.room(9, 10) })
-  margin = if is_hexagon { none } else { [none, 1, 2][rng.below(3)] }
+  margin_steps = if is_hexagon { none } else { [none, 1, 2][rng.below(3)] }
   witness = any_floor(site)
   for piece in rng.sample(witness.pieces(), rng.below(3)) { site.fix(piece) }
 
@@ -263,14 +268,14 @@ test "the reach of a hill or hollow that gets none of its height makes no differ
   })
 
   paired = any_floor(site)
-  floor = sculpt(paired, hints, none, margin).floor
+  floor = sculpt(paired, hints, none, margin_steps).floor
   reached = cubes_on(floor)
   narrowed = hints.map(hint => {
     gets_nothing = hint.cubes != 0 and hint.cubes * reached[hint.point] <= 0
     if gets_nothing { Hint { ..hint, reach: 1 } } else { hint }
   })
 
-  expect sculpt(paired, narrowed, none, margin).floor.loose == floor.loose
+  expect sculpt(paired, narrowed, none, margin_steps).floor.loose == floor.loose
 }
 
 test "a hint of 0 holds a hillside down, even from a wall" {
@@ -327,11 +332,11 @@ test "a margin that's clear of a hill or a hollow doesn't change its shape" {
   set_time_limit(120s)
   (paired, point) = (room(16, 19), Point.at(16, each(13, 14, 15)))
   hints = [Hint { point, cubes: each(-2, -1, 1, 2), reach: each(6, 9) }]
-  unframed = sculpt(paired, hints).floor
-  expect sculpt(paired, hints, margin: each(1, 3)).floor.loose == unframed.loose
+  marginless = sculpt(paired, hints).floor
+  expect sculpt(paired, hints, margin_steps: each(1, 3)).floor.loose == marginless.loose
 }
 
-fn frame_of(floor: Floor, steps: Int) -> List<Point> {
+fn margin_of(floor: Floor, steps: Int) -> List<Point> {
   in_margin(Relief.of(floor).points.keys(), floor.site.border, steps)
 }
 
@@ -340,10 +345,10 @@ test "a wide slope is cut back just as far as the margin needs" {
   hints = [Hint { point: Point.at(12, 10), cubes, reach: 1_000_000 }]
 
   // Anything that could only move by taking the margin along stays on the ground.
-  (plain, frame) = (sculpt(paired, []).floor, frame_of(paired, steps))
+  (plain, margin_points) = (sculpt(paired, []).floor, margin_of(paired, steps))
   var held = Set<Point>()
-  for point in frame { held.add_all(moves_with(plain, point, is_rising: cubes < 0)) }
-  for point, reached in cubes_on(sculpt(paired, hints, margin: steps).floor) {
+  for point in margin_points { held.add_all(moves_with(plain, point, is_rising: cubes < 0)) }
+  for point, reached in cubes_on(sculpt(paired, hints, margin_steps: steps).floor) {
     expect reached == if held.has(point) { 0 } else { cubes }
   }
 }
@@ -352,19 +357,19 @@ test "a hint that can be met is met, and the margin gives way no more than it ha
   (paired, cubes) = (room(12, 13), each(-2, 2))
   (point, steps) =
     each((Point.at(12, 10), 7), (Point.at(8, 10), 9), (Point.at(12, 10), 1_000_000_000))
-  reached = cubes_on(sculpt(paired, [Hint { point, cubes, reach: 99 }], margin: steps).floor)
+  reached = cubes_on(sculpt(paired, [Hint { point, cubes, reach: 99 }], margin_steps: steps).floor)
   steepest = cubes_on(sculpt(paired, [Hint { point, cubes, reach: 1 }]).floor)
-  frame = frame_of(paired, steps)
-  expect reached[point] == cubes and frame.any(other => reached[other] != 0)
-  expect frame.all(other => reached[other] == steepest[other])
+  margin_points = margin_of(paired, steps)
+  expect reached[point] == cubes and margin_points.any(other => reached[other] != 0)
+  expect margin_points.all(other => reached[other] == steepest[other])
 }
 
 test "a hint that no floor meets is cut back for the margin, and has the slopes that it gets" {
   (paired, point) = (room(20, 16), Point.at(20, 12))
-  asked = sculpt(paired, [Hint { point, cubes: 1000 }], margin: 4).floor
+  asked = sculpt(paired, [Hint { point, cubes: 1000 }], margin_steps: 4).floor
   reached = cubes_on(asked)
-  expect reached[point] == 2 and frame_of(paired, 4).all(other => reached[other] == 0)
-  expect asked.loose == sculpt(paired, [Hint { point, cubes: 2 }], margin: 4).floor.loose
+  expect reached[point] == 2 and margin_of(paired, 4).all(other => reached[other] == 0)
+  expect asked.loose == sculpt(paired, [Hint { point, cubes: 2 }], margin_steps: 4).floor.loose
 }
 
 test "a margin costs no hint of a real floor, no fixed piece and no wood" (
@@ -376,7 +381,7 @@ test "a margin costs no hint of a real floor, no fixed piece and no wood" (
   witness = stirred(any_room(is_measured, seed).site(), seed)
   (hints, steps) = (hints_from(witness, edit rng), rng.between(1, 6))
   site = sculpt_like(witness, hints, edit rng, steps).site
-  expect sculpt(any_floor(site), [], margin: rng.between(1, 6)).flips == Flips {}
+  expect sculpt(any_floor(site), [], margin_steps: rng.between(1, 6)).flips == Flips {}
 }
 
 test "if the hints can't all be met, the margin is level after any number of flips" (
@@ -393,7 +398,7 @@ test "if the hints can't all be met, the margin is level after any number of fli
 
   hints[0].cubes = [-99, 99][rng.below(2)]
   reached = Relief.of(sculpt(paired, hints, flip_limit.map(limit => Int(limit)), steps).floor)
-  expect frame_of(paired, steps).all(point => reached.cubes(point) == 0)
+  expect margin_of(paired, steps).all(point => reached.cubes(point) == 0)
 }
 
 test "no floor with the same hints and fixed pieces has a plainer margin" (seed: Int) {
@@ -406,11 +411,11 @@ test "no floor with the same hints and fixed pieces has a plainer margin" (seed:
     .map(point => { Hint { point, cubes: possible[point], reach: 99 } })
 
   steps = rng.between(1, 3)
-  frame = frame_of(witness, steps)
-  reached = cubes_on(sculpt(any_floor(site), hints, margin: steps).floor)
+  margin_points = margin_of(witness, steps)
+  reached = cubes_on(sculpt(any_floor(site), hints, margin_steps: steps).floor)
   for rival in all_floors(site).map(cubes_on) {
     if worst_miss(rival, hints) > 0 { continue }
-    expect frame.any(point => rival[point].abs() > reached[point].abs())
-      or frame.all(point => rival[point].abs() == reached[point].abs())
+    expect margin_points.any(point => rival[point].abs() > reached[point].abs())
+      or margin_points.all(point => rival[point].abs() == reached[point].abs())
   }
 }

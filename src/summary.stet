@@ -1,12 +1,12 @@
 // What the user is told about a floor: its woods, its flips, and where it falls short of the plan.
 import ./grid { Point, Wood }
 import ./landscape { Hint }
-import ./margin { margin_of }
+import ./margin { points_in_margin }
 import ./relief { Relief }
 import ./sculpting { Sculpture }
 import ./tally { Tally }
 
-pub fn lines_for(sculpture: Sculpture, hints: [Hint], margin: Size?) -> List<Text> {
+pub fn lines_for(sculpture: Sculpture, hints: [Hint], margin_steps: Size?) -> List<Text> {
   // Each wood has a line with the number of its own pieces, and within walls, how many are cut.
   claim every wood: Wood {
     count = sculpture.floor.pieces().count(piece => piece.wood == wood)
@@ -21,11 +21,8 @@ pub fn lines_for(sculpture: Sculpture, hints: [Hint], margin: Size?) -> List<Tex
   // its margin.
   claim if Relief.of(sculpture.floor) returns relief {
     result[Wood.all.size + 1..]
-      == misses(relief, hints) + match margin {
-        some(steps) =>
-          breach(relief, margin_of(relief.points, sculpture.floor.site.border.rim(), steps))
-        none => []
-      }
+      == misses(relief, hints)
+        + breach(relief, points_in_margin(sculpture.floor.site, relief, margin_steps))
   }
 
   Sculpture { floor, flips } = sculpture
@@ -33,8 +30,7 @@ pub fn lines_for(sculpture: Sculpture, hints: [Hint], margin: Size?) -> List<Tex
   lines.push("flips: {flips.total()} ({flips.added} added a cube, {flips.removed} removed one)")
   relief = Relief.of(floor)
   lines += misses(relief, hints)
-  steps = margin else return lines
-  lines + breach(relief, margin_of(relief.points, floor.site.border.rim(), steps))
+  lines + breach(relief, points_in_margin(floor.site, relief, margin_steps))
 }
 
 fn misses(relief: Relief, hints: [Hint]) -> List<Text> {
@@ -59,14 +55,13 @@ fn describe_miss(hint: Hint, reached: Int) -> Text {
   "missed the hint at {hint.point}: wanted {hint.cubes}, reached {reached}"
 }
 
-// `frame` is the points of the margin.
-fn breach(relief: Relief, frame: [Point]) -> List<Text> {
-  // There's a line if any of them is off the ground, and only then.
-  claim result.size == Int(frame.any(point => relief.cubes(point) != 0))
+fn breach(relief: Relief, margin_points: [Point]) -> List<Text> {
+  // There's a line if any of the margin's points is off the ground, and only then.
+  claim result.size == Int(margin_points.any(point => relief.cubes(point) != 0))
 
   // It counts them all, and names the first by column and then row.
   claim every line in result {
-    moved = frame.filter(point => relief.cubes(point) != 0)
+    moved = margin_points.filter(point => relief.cubes(point) != 0)
     any first in moved {
       line == describe_breach(moved.size, first)
         and moved.all(
@@ -75,7 +70,7 @@ fn breach(relief: Relief, frame: [Point]) -> List<Text> {
     }
   }
 
-  moved = frame.filter(point => relief.cubes(point) != 0)
+  moved = margin_points.filter(point => relief.cubes(point) != 0)
   first = moved.min_by(point => (point.x, point.row())) else return []
   [describe_breach(moved.size, first)]
 }
