@@ -16,10 +16,9 @@ fn Wish.lift_from(self, height: Int) -> F64 {
   (@cubes - F64(height) / F64(thirds_per_cube) + 0.5).floor()
 }
 
-// The wish as `fit` would round it, starting from this floor. A wish that's midway between two
-// heights goes by a float's last digit, so it may round the other way from another floor.
-pub fn Wish.rounded(self, from: Relief) -> Wish {
-  height = from.height(@point)
+// The wish as `fit` would round it, if its point started at this height. A wish that's midway
+// between two heights goes by a float's last digit, so it may round the other way from another.
+pub fn Wish.rounded_from(self, height: Int) -> Wish {
   Wish { ..self, cubes: F64(height) / F64(thirds_per_cube) + @lift_from(height) }
 }
 

@@ -14,7 +14,7 @@ const steps_per_cube = 6
 // hints can force the point past the hint, or to the wrong side of the ground, but nobody asked for
 // a hill or a hollow around that. It's none for a hill or a hollow that's left with no height,
 // since a hint of 0 would hold the others down.
-pub fn Hint.cut_back(self, reached: Int) -> Hint? {
+pub fn Hint.cut_back_or_drop(self, reached: Int) -> Hint? {
   cubes = reached.clamp(min(@cubes, 0), max(@cubes, 0))
   if cubes == 0 and @cubes != 0 { none } else { Hint { ..self, cubes } }
 }

@@ -1,7 +1,8 @@
 import random
 import server/scenarios
 import ./command { hall, outcome, with_tool }
-import ./grid { Piece }
+import ./grid { Piece, Point }
+import ./site { Site }
 import ./model { all_floors, cubes_on, in_margin, moves_with }
 import ./outline { Outline }
 import ./samples {
