@@ -2,83 +2,111 @@
 import markup
 import ./grid { Piece, Point }
 import ./landscape { Hint }
-import ./page { Page, extent, spot_of }
+import ./page { Page, column_width, extent, row_height }
 import ./site { Site }
 
 const ink = "#0b4fd0"
 
-// These are percentages of the font size. They allow for a viewer that puts a wider font in place
-// of Georgia.
-const digit_width = 65
-const minus_width = 40
-const number_gap = 50
-const line_height = 120
+// A length that's measured against the font size, whatever that turns out to be.
+type Percent = Int
+
+// These allow for a viewer that puts a wider font in place of Georgia.
+const digit_width: Percent = 65
+const minus_width: Percent = 40
+const number_gap: Percent = 50
+const line_height: Percent = 120
 
 pub fn overlays(site: Site, hints: [Hint]) -> List<Html> {
   page = Page.around(site.border.rim())
   [rulers(page, site.border.rim()), marks(page, site.fixed, hints)]
 }
 
-// Numbered lines along some of the even columns, and across some of the rows. They cross at grid
-// points.
+// Numbered lines along some of the even columns, and across some of the even rows. They cross at
+// grid points.
 pub fn rulers(page: Page, rim: [Point]) -> Html {
-  (left, right) = extent(rim.map(point => point.x))
-  (bottom, top) = extent(rim.map(point => point.row()))
-  spacing = ruler_spacing(max(right - left, top - bottom))
-  (first_column, last_column) = (left - left.floor_mod(2), right + right.floor_mod(2))
-
-  // Long numbers are set smaller, so that they stay on the page.
-  beside = max(width_of(bottom), width_of(top)) + number_gap
-  overhang = max(beside, max(width_of(left), width_of(right)) / 2)
-  size = min(page.text_size(), 100 * page.spot(Point.at(first_column, bottom)).x / overhang)
-
-  var labels = List<Html>(), path = ""
-  for column in numbered(left, right, spacing, (a, b) => are_columns_clear(a, b, size)) {
-    from = page.spot(Point.at(column, bottom))
-    path.add("M{from.x} {from.y}V{page.spot(Point.at(column, top)).y}")
-    labels.push(
-      "<text x=\"{from.x}\" y=\"{from.y + 3 * size / 2}\" text-anchor=\"middle\">{column}</text>\n"
-    )
+  bounds = Bounds {
+    columns: Span.of(rim.map(point => point.x)),
+    rows: Span.of(rim.map(point => point.row())),
   }
 
-  for row in numbered(bottom, top, spacing, (a, b) => are_rows_clear(a, b, size)) {
-    from = page.spot(Point.at(first_column, row))
-    path.add("M{from.x} {from.y}H{page.spot(Point.at(last_column, row)).x}")
-    labels.push(
-      "<text x=\"{from.x - size / 2}\" y=\"{from.y + size / 3}\" text-anchor=\"end\">{row}</text>\n"
-    )
-  }
-
-  """
-    <g id="rulers" font-size="{size}" fill="{ink}">
-    <path d="{path}" stroke="{ink}" stroke-width="{size / 8}" opacity="0.6"/>
-    {labels}</g>
-
-    """
+  size = number_size(page, bounds)
+  draw_rulers(page, bounds, choose_lines(bounds, size), size)
 }
 
-// The columns or rows that get a line. It takes two with clear numbers to give a scale. If the
-// `usual` spacing doesn't, the finest round one that does is used, or else the outermost even
-// lines.
-fn numbered(low: Int, high: Int, usual: Int, are_clear: fn(Int, Int) -> Bool) -> List<Int> {
-  usual_lines = multiples(low, high, usual)
+// The columns and rows that a floor takes up.
+type Bounds { columns: Span, rows: Span }
+
+// The columns or the rows from `low` to `high`, including both.
+type Span { low: Int, high: Int }
+
+fn Span.of(values: [Int]) -> Span {
+  (low, high) = extent(values)
+  Span { low, high }
+}
+
+fn Span.length(self) -> Int { @high - @low }
+
+fn Span.multiples(self, spacing: Int) -> List<Int> {
+  var lines = List<Int>()
+  for index in @low.ceil_div(spacing)..=@high.floor_div(spacing) { lines.push(index * spacing) }
+  lines
+}
+
+// The first and last even lines that cross the floor, which are the outermost that can be numbered.
+fn Span.even_within(self) -> Span {
+  Span { low: @low + @low.floor_mod(2), high: @high - @high.floor_mod(2) }
+}
+
+// The columns where a row's line starts and ends. They have to be even for it to be level with its
+// row, and they're rounded outward so that it crosses the whole floor.
+fn Bounds.row_ends(self) -> Span {
+  Span { low, high } = @columns
+  Span { low: low - low.floor_mod(2), high: high + high.floor_mod(2) }
+}
+
+// The page's usual font size, unless long numbers would run off the page. A row's number is wholly
+// to the left of its line, and a column's sticks out by half.
+fn number_size(page: Page, bounds: Bounds) -> Int {
+  overhang = max(widest_number(bounds.rows) + number_gap, widest_number(bounds.columns) / 2)
+  room = page.spot(Point.at(bounds.row_ends().low, bounds.rows.low)).x
+  min(page.text_size(), largest_size(overhang, room))
+}
+
+// The largest font size at which `length` fits in this many of the page's units.
+fn largest_size(length: Percent, room: Int) -> Int { 100 * room / length }
+
+fn widest_number(span: Span) -> Percent { max(width_of(span.low), width_of(span.high)) }
+
+fn width_of(number: Int) -> Percent {
+  digit_width * "{number.abs()}".size + if number < 0 { minus_width } else { 0 }
+}
+
+// The columns and rows that get a line and a number.
+type Lines { columns: List<Int>, rows: List<Int> }
+
+fn choose_lines(bounds: Bounds, size: Int) -> Lines {
+  spacing = usual_spacing(max(bounds.columns.length(), bounds.rows.length()))
+  Lines {
+    columns: numbered(bounds.columns, spacing, (a, b) => are_columns_clear(a, b, size)),
+    rows: numbered(bounds.rows, spacing, (a, b) => are_rows_clear(a, b, size)),
+  }
+}
+
+// It takes two lines with clear numbers to give a scale. If the `usual` spacing doesn't, the finest
+// round one that does is used, or else the outermost even lines.
+fn numbered(span: Span, usual: Int, are_clear: fn(Int, Int) -> Bool) -> List<Int> {
+  usual_lines = span.multiples(usual)
   if is_scale(usual_lines, are_clear) { return usual_lines }
 
   var spacing = 2
-  while spacing <= high - low {
-    lines = multiples(low, high, spacing)
+  while spacing <= span.length() {
+    lines = span.multiples(spacing)
     if is_scale(lines, are_clear) { return lines }
     spacing = wider(spacing)
   }
 
-  (first, last) = (low + low.floor_mod(2), high - high.floor_mod(2))
-  if are_clear(first, last) { [first, last] } else { [usual_lines.first() else first] }
-}
-
-fn multiples(low: Int, high: Int, spacing: Int) -> List<Int> {
-  var lines = List<Int>()
-  for index in low.ceil_div(spacing)..=high.floor_div(spacing) { lines.push(index * spacing) }
-  lines
+  Span { low, high } = span.even_within()
+  if are_clear(low, high) { [low, high] } else { [usual_lines.first() else low] }
 }
 
 fn is_scale(lines: [Int], are_clear: fn(Int, Int) -> Bool) -> Bool {
@@ -90,29 +118,51 @@ fn is_scale(lines: [Int], are_clear: fn(Int, Int) -> Bool) -> Bool {
 }
 
 // Each number is centered under its column.
-fn are_columns_clear(left: Int, right: Int, text_size: Int) -> Bool {
+fn are_columns_clear(left: Int, right: Int, size: Int) -> Bool {
   needed = (width_of(left) + width_of(right)) / 2 + number_gap
-  100 * spot_of(Point.at(right - left, 0)).x >= needed * text_size
+  size <= largest_size(needed, (right - left) * column_width)
 }
 
-fn are_rows_clear(lower: Int, upper: Int, text_size: Int) -> Bool {
-  100 * spot_of(Point.at(0, lower - upper)).y >= line_height * text_size
-}
-
-// This is a percentage of the font size.
-fn width_of(number: Int) -> Int {
-  digit_width * "{number.abs()}".size + if number < 0 { minus_width } else { 0 }
+fn are_rows_clear(lower: Int, upper: Int, size: Int) -> Bool {
+  size <= largest_size(line_height, (upper - lower) * row_height)
 }
 
 // An even, round number of steps, which gives no more than about 20 lines.
-fn ruler_spacing(span: Int) -> Int {
+fn usual_spacing(length: Int) -> Int {
   var spacing = 2
-  while span > 20 * spacing { spacing = wider(spacing) }
+  while length > 20 * spacing { spacing = wider(spacing) }
   spacing
 }
 
 fn wider(spacing: Int) -> Int {
   if spacing == 2 { 10 } else { 2 * spacing }
+}
+
+fn draw_rulers(page: Page, bounds: Bounds, lines: Lines, size: Int) -> Html {
+  var labels = List<Html>(), path = ""
+  for column in lines.columns {
+    from = page.spot(Point.at(column, bounds.rows.low))
+    path.add("M{from.x} {from.y}V{page.spot(Point.at(column, bounds.rows.high)).y}")
+    labels.push(
+      "<text x=\"{from.x}\" y=\"{from.y + 3 * size / 2}\" text-anchor=\"middle\">{column}</text>\n"
+    )
+  }
+
+  ends = bounds.row_ends()
+  for row in lines.rows {
+    from = page.spot(Point.at(ends.low, row))
+    path.add("M{from.x} {from.y}H{page.spot(Point.at(ends.high, row)).x}")
+    labels.push(
+      "<text x=\"{from.x - size / 2}\" y=\"{from.y + size / 3}\" text-anchor=\"end\">{row}</text>\n"
+    )
+  }
+
+  """
+    <g id="rulers" font-size="{size}" fill="{ink}">
+    <path d="{path}" stroke="{ink}" stroke-width="{size / 8}" opacity="0.6"/>
+    {labels}</g>
+
+    """
 }
 
 // Outlines each fixed piece, and puts each hint's height in a disk at its point.

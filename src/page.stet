@@ -5,8 +5,9 @@ import ./site { Border }
 import ./stretch { Place }
 
 // With sides of 30 units, the columns are 25.98 apart, so whole numbers are accurate enough.
-const column_width = 26
-const half_step = 15
+pub const column_width = 26
+pub const row_height = 30
+const half_step = row_height / 2
 
 // A position or an offset on the page, where `y` grows downward.
 pub data Spot { x: Int, y: Int }
@@ -41,7 +42,8 @@ pub fn Page.around(rim: [Point]) -> Page {
   }
 }
 
-// A font size that can be read when the whole page is in view, and that fits in the padding.
+// A font size that can be read when the whole page is in view. A long number may be too wide for
+// the padding at this size.
 pub fn Page.text_size(self) -> Int { 6 + max(@width, @legend_top) / 90 }
 
 // The least and the greatest.
@@ -67,7 +69,7 @@ pub fn Page.path_along(self, border: Border) -> Text {
       corners = survey.walls.all.map(wall => {
         place = Place.of(wall.from, survey.side)
         x = F64(@origin.x) + F64(column_width) * place.column
-        y = F64(@origin.y) - F64(2 * half_step) * place.level
+        y = F64(@origin.y) - F64(row_height) * place.level
         "{x.to_fixed(3)} {y.to_fixed(3)}"
       })
 
