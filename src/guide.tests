@@ -6,11 +6,34 @@ import ./parquet
 import ./samples { any_floor, hexagon, measured, moved, walled }
 import ./viewer { elements_of, view }
 
-fn numbers(html: Html, anchor: Str = "") -> List<Int> {
-  html.text()
-    .lines()
-    .filter(line => line.contains(anchor))
-    .filter_map(line => { (try line.strip_suffix("</text>")).cut('>').1?.to_int() })
+// A number in the guide, and the box that its ink may fill, in Georgia or a wider stand-in. The box
+// is in font sizes. A column's number has the anchor "middle", and a row's has "end".
+type Label { number: Int, anchor: Text, left: F64, right: F64, top: F64, bottom: F64 }
+
+fn Label.is_well_before(self, other: Label) -> Bool {
+  other.left - @right >= 0.5 or other.top - @bottom >= 0.2
+}
+
+fn ink_width(number: Str) -> F64 {
+  number.bytes.map(byte => if byte == '-' { 0.38 } else { 0.64 }).sum()
+}
+
+fn font_size(drawn: Html) -> F64 { F64(elements_of(drawn.text())[0].number("font-size")) }
+
+fn labels(drawn: Html) -> List<Label> {
+  (elements, size) = (elements_of(drawn.text()), font_size(drawn))
+  elements.filter(element => element.name == "text").map(text => {
+    number = text.text.to_int() else panic("a label is a number")
+    anchor = text.attributes.get("text-anchor") else elements[0].attributes["text-anchor"]
+    (x, y) = (F64(text.number("x")) / size, F64(text.number("y")) / size)
+    width = ink_width(text.text)
+    right = if anchor == "end" { x } else { x + width / 2.0 }
+    Label { number, anchor, left: right - width, right, top: y - 0.73, bottom: y + 0.18 }
+  })
+}
+
+fn numbers(drawn: Html, anchor: Str? = none) -> List<Int> {
+  labels(drawn).filter(label => anchor is none or label.anchor == anchor).map(label => label.number)
 }
 
 test "rulers number the even columns and then the rows" {
@@ -78,32 +101,9 @@ test "a floor of any proportions has a numbered column and row that cross it" (
   expect edge.points.any(point => beside.has(point.row()))
 }
 
-// The box that a number's ink may fill, in Georgia or a wider stand-in. It's in font sizes.
-type Ink { left: F64, right: F64, top: F64, bottom: F64 }
-
-fn ink_width(number: Str) -> F64 {
-  number.bytes.map(byte => if byte == '-' { 0.38 } else { 0.64 }).sum()
-}
-
-fn font_size(drawn: Html) -> F64 { F64(elements_of(drawn.text())[0].number("font-size")) }
-
-fn inks(drawn: Html) -> List<Ink> {
-  size = font_size(drawn)
-  elements_of(drawn.text()).filter(element => element.name == "text").map(label => {
-    (x, y) = (F64(label.number("x")) / size, F64(label.number("y")) / size)
-    width = ink_width(label.text)
-    right = if label.attributes["text-anchor"] == "end" { x } else { x + width / 2.0 }
-    Ink { left: right - width, right, top: y - 0.73, bottom: y + 0.18 }
-  })
-}
-
-fn Ink.is_well_before(self, other: Ink) -> Bool {
-  other.left - @right >= 0.5 or other.top - @bottom >= 0.2
-}
-
 test "long row numbers start on the page" {
   edge = moved(Outline.room(30, 4), 0, -120_000_000)
-  expect inks(rulers(Page.around(edge.points), edge.points)).all(number => number.left >= 0.0)
+  expect labels(rulers(Page.around(edge.points), edge.points)).all(label => label.left >= 0.0)
 }
 
 // The lower left and upper right corners of a floor of any proportions, at any distance from zero.
@@ -122,7 +122,7 @@ test "any floor's numbers are clear of each other, and there are two each way if
   for _ in 0..10 {
     [low, high] = random_corners(edit rng)
     drawn = rulers(Page.around([low, high]), [low, high])
-    all = inks(drawn)
+    all = labels(drawn)
     for index, one in all {
       expect all[..index].all(other => one.is_well_before(other) or other.is_well_before(one))
     }
@@ -150,8 +150,8 @@ test "any floor's numbers are wholly on the page" (seed: Int) {
     paper = elements_of(page.svg("", [], [])).filter(element => element.name == "rect")[0]
     width = F64(paper.number("width")) / font_size(drawn)
     height = F64(paper.number("height")) / font_size(drawn)
-    expect inks(drawn).all(number => {
-      number.left >= 0.0 and number.right <= width and number.top >= 0.0 and number.bottom <= height
+    expect labels(drawn).all(label => {
+      label.left >= 0.0 and label.right <= width and label.top >= 0.0 and label.bottom <= height
     })
   }
 }
