@@ -1,6 +1,7 @@
 // The cutting list, which says where to saw each piece that a wall passes through.
 import ./grid { Piece, Wood }
-import ./stretch { Side, Stretch, each_stretch, half_millimetres }
+import ./scale { Side, half_millimetres }
+import ./stretch { Stretch, each_stretch }
 import ./surd { Fraction, Surd }
 import ./survey { Survey }
 import ./walls { Wall }

@@ -1,8 +1,8 @@
 // Where things go on an SVG page, which has the floor above and a legend below.
 import markup
 import ./grid { Point }
+import ./scale { Place }
 import ./site { Border }
-import ./stretch { Place }
 
 // With sides of 30 units, the columns are 25.98 apart, so whole numbers are accurate enough.
 pub const column_width = 26

@@ -2,8 +2,8 @@
 import ./grid { Direction, Piece, Point, Wood }
 import ./landscape { Hint }
 import ./outline { Flaw, Outline, Walk }
+import ./scale { Side, max_side, min_side }
 import ./site { Site }
-import ./stretch { Side, max_side, min_side }
 import ./survey { Survey }
 import ./walls { Corner, Walls, max_millimetres }
 

@@ -1,17 +1,8 @@
-// Where one wall meets the grid. Grid point 0,0 lies at 0,0 mm, and a piece's side is `side` mm.
+// Where one wall meets the grid.
 import ./grid { Piece, Point, cube_around }
+import ./scale { Place, Side }
 import ./surd { Fraction, Surd }
 import ./walls { Corner, Wall }
-
-pub const min_side = 10
-pub const max_side = 1000
-
-pub type Side = Int where min_side <= it <= max_side
-
-// A grid point's exact X and Y.
-pub fn half_millimetres(point: Point, side: Side) -> (Surd, Int) {
-  (Surd { roots: point.x * side }, (2 * point.y + point.x) * side)
-}
 
 // A part of a wall. Its ends go from 0 at the wall's first corner to 1 at its second.
 pub data Stretch { start: Fraction, end: Fraction }
@@ -101,21 +92,6 @@ pub fn each_crossing(wall: Wall, side: Side, visit: fn(Int, Int)) {
   for strip in min(first, last)..max(first, last) {
     visit(strip, round_down(2.0 * from.level_toward(to, F64(strip) + 0.5)) - strip)
   }
-}
-
-// Roughly where a corner is on the grid. `level` is how many sides it's above the origin.
-pub data Place { column: F64, level: F64 }
-
-pub fn Place.of(corner: Corner, side: Side) -> Place {
-  Place {
-    column: F64(2 * corner.x) / (F64(side) * F64(3).sqrt()),
-    level: F64(corner.y) / F64(side),
-  }
-}
-
-// The level where the wall from here to `to` comes nearest to a column. It can't be upright.
-fn Place.level_toward(self, to: Place, column: F64) -> F64 {
-  @level + (to.level - @level) * ((column - @column) / (to.column - @column)).clamp(0.0, 1.0)
 }
 
 fn round_down(steps: F64) -> Int { steps.floor().to_int() else panic("corners are in range") }

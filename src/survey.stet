@@ -2,7 +2,8 @@
 import random
 import ./grid { Piece, Point }
 import ./outline { Flaw, max_pieces, triangle_above }
-import ./stretch { Side, each_crossing, each_stretch, half_millimetres }
+import ./scale { Side, half_millimetres }
+import ./stretch { each_crossing, each_stretch }
 import ./surd { Surd }
 import ./walls { Wall, Walls }
 
