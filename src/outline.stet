@@ -1,14 +1,12 @@
 // The edge of a floor: a closed walk along grid lines.
+import ./enclosure { Crossing, TooLarge, each_triangle_inside, max_pieces }
 import ./grid { Direction, Point, Triangle }
 
 // A stretch of an outline, which takes these steps in turn, `times` times over.
 pub data Walk { times: Size, steps: List<Direction> }
 
-pub const max_pieces = 3_000_000
-
 pub type Flaw =
   | too_short
-  | too_large
   | not_closed(start: Point, end: Point)
   | touches_itself(Point)
   | touches_itself_far_along
@@ -17,7 +15,6 @@ pub Flaw is Shown {
   fn text(self) -> Text {
     match self {
       :too_short => "the outline needs at least three steps"
-      :too_large => "the outline is too large: a floor can have at most {max_pieces} pieces"
       :not_closed(start, end) => "the outline starts at {start} but ends at {end}"
       :touches_itself(point) => "the outline touches itself at {point}"
       :touches_itself_far_along => "the outline touches itself, too far along to say where"
@@ -31,7 +28,7 @@ pub type Outline { pub readonly points: List<Point> } where points.size >= 3
 // Only tests pass their own `max_triangles`.
 pub fn Outline.walk(start: Point, walks: [Walk], max_triangles: Size = 2 * max_pieces) -> Outline {
   claim if succeeds { area_of(walks) <= max_triangles }
-  claim if fails Flaw.too_large { area_of(walks) > max_triangles }
+  claim if fails TooLarge(_) { area_of(walks) > max_triangles }
 
   // This is found by arithmetic first, so that a mistyped length is refused without being walked.
   end = end_of(start, walks)
@@ -46,7 +43,7 @@ pub fn Outline.walk(start: Point, walks: [Walk], max_triangles: Size = 2 * max_p
   points = first_points(start, walks, at_most: max_triangles + 3)
   area = area_of(walks)
   if length > area + 2 { fail Flaw.touches_itself_far_along }
-  if area > max_triangles { fail Flaw.too_large }
+  if area > max_triangles { fail TooLarge {} }
   Outline { points }
 }
 
@@ -98,7 +95,7 @@ pub fn Outline.room(across: Size, rows: Size) -> Outline {
   // Each cube is three pieces.
   claim fails == (3 * across * rows > 3_000_000)
 
-  if across > max_pieces / 3 / rows { fail Flaw.too_large }
+  if across > max_pieces / 3 / rows { fail TooLarge {} }
 
   var right_side: List<Direction> = [:n], left_side: List<Direction> = [:s]
   for row in 1..rows {
@@ -120,11 +117,8 @@ pub fn Outline.room(across: Size, rows: Size) -> Outline {
 }
 
 // The triangles inside, from left to right and bottom to top.
-//
-// Between two columns, the triangles make a strip, with slanted edges for rungs. Going up a strip,
-// the rungs that belong to the outline lead in and out by turns.
 pub fn Outline.triangles(self) -> List<Triangle> {
-  var crossings = List<(Int, Int)>()
+  var crossings = List<Crossing>()
   for index, from in @points {
     to = @points[(index + 1) % @points.size]
     if from.x != to.x { crossings.push((min(from.x, to.x), from.y + to.y)) }
@@ -133,21 +127,6 @@ pub fn Outline.triangles(self) -> List<Triangle> {
   crossings.sort()
 
   var triangles = List<Triangle>()
-  for index in 0..crossings.size by 2 {
-    (strip, way_in) = crossings[index]
-    (_, way_out) = crossings[index + 1]
-    for rung in way_in..way_out { triangles.push(triangle_above(strip, rung)) }
-  }
-
+  each_triangle_inside(crossings, triangle => triangles.push(triangle))
   triangles
-}
-
-// A strip is numbered by its left column, and a rung by the sum of the `y` at its two ends.
-pub fn triangle_above(strip: Int, rung: Int) -> Triangle {
-  y = rung.floor_div(2)
-  if rung.floor_mod(2) == 0 {
-    Triangle { base: Point { x: strip, y }, pointing: :right }
-  } else {
-    Triangle { base: Point { x: strip + 1, y }, pointing: :left }
-  }
 }

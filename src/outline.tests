@@ -34,9 +34,7 @@ test "a walk that isn't a simple loop is refused" {
 // The walks are accepted whole if the limit is their number of triangles, and under no lower one.
 fn expect_size(start: Point, walks: [Walk], triangles: Size) {
   expect Outline.walk(start, walks, max_triangles: triangles) == Outline.walk(start, walks)
-  for limit in 0..triangles {
-    expect Outline.walk(start, walks, limit) fails Flaw.too_large
-  }
+  for limit in 0..triangles { expect Outline.walk(start, walks, limit) fails TooLarge {} }
 }
 
 test "an outline is too large just when it has too many triangles" (seed: Int, size: u8) {
@@ -85,10 +83,10 @@ test "a long walk around nothing isn't called too large" {
 test "an area may be too large for an Int" {
   walks = Direction.all.map(side => Walk { times: 1_000_000_000, steps: List.filled(10, side) })
   expect area_of(walks) == 6 * i128(10_000_000_000) * 10_000_000_000
-  expect Outline.walk(Point.at(0, 0), walks, max_triangles: 18) fails Flaw.too_large
+  expect Outline.walk(Point.at(0, 0), walks, max_triangles: 18) fails TooLarge {}
 }
 
 test "the largest square room is just allowed" {
   expect Outline.room(1000, 1000) succeeds
-  expect Outline.room(1000, 1001) fails Flaw.too_large
+  expect Outline.room(1000, 1001) fails TooLarge {}
 }

@@ -1,7 +1,7 @@
 // Reads the text in which a parquet maker describes a floor. README.md gives the format.
 import ./grid { Direction, Piece, Point, Wood }
 import ./landscape { Hint }
-import ./outline { Flaw, Outline, Walk }
+import ./outline { Outline, Walk }
 import ./scale { Side, max_side, min_side }
 import ./site { Site }
 import ./survey { Survey }
@@ -60,7 +60,7 @@ pub fn parse(text: Str) -> Plan {
     fail Mistake { line: none, message: "`margin` needs `room` or `walls`" }
   }
 
-  var site = draft.site() catch Flaw(flaw) { fail Mistake { line: none, message: "{flaw}" } }
+  var site = draft.site() catch fault { fail Mistake { line: none, message: "{fault}" } }
   for (line, piece) in draft.fixed {
     site.fix(piece) catch misfit { fail Mistake { line, message: misfit.message } }
   }

@@ -82,7 +82,7 @@ pub fn each_stretch(wall: Wall, side: Side, visit: fn(Piece, Stretch)) {
 }
 
 // Passes on each strip whose middle the wall crosses, with the rung that's nearest to the crossing.
-// They're numbered as in outline.stet.
+// They're numbered as in enclosure.stet.
 //
 // Floats are enough, since it's only a close choice if the wall cuts the triangle between two
 // rungs.

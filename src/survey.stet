@@ -1,7 +1,7 @@
 // A measured room, and the pieces of the plain pattern that it takes.
 import random
+import ./enclosure { Crossing, TooLarge, each_triangle_inside, max_pieces }
 import ./grid { Piece, Point }
-import ./outline { Flaw, max_pieces, triangle_above }
 import ./scale { Side, half_millimetres }
 import ./stretch { each_crossing, each_stretch }
 import ./surd { Surd }
@@ -18,11 +18,15 @@ pub fn Survey.layout(self, limit: Size = max_pieces) -> Layout {
 
   // The pieces cover the room, so its area can rule it out before any are found.
   spare_area = Surd { whole: -@walls.doubled_area(), roots: limit * @side * @side }
-  if spare_area.sign() < 0 { fail Flaw.too_large }
+  if spare_area.sign() < 0 { fail TooLarge {} }
 
   // Walls that run close together cut the same pieces, and could take minutes to follow. To reach
   // the limit sooner, they're taken out of order, and most of them wait until the inside is
   // counted.
+  //
+  // A piece usually has one cut, or two at a corner. So if twice the limit in cuts hasn't ruled the
+  // room out, its walls are mostly cutting the same pieces again, and it's time to try the inside.
+  // Another factor would find the same pieces, though not in the same order.
   var is_cut = Map<Piece, Bool>(), rng = random.new(1), cuts = 0
   var waiting = rng.sample(@walls.all, @walls.all.size)
   while cuts < 2 * limit and waiting.pop() is some(wall) {
@@ -48,35 +52,33 @@ fn Survey.mark_cuts(self, wall: Wall, edit is_cut: Map<Piece, Bool>, limit: Size
     cuts += 1
   })
 
-  if is_cut.size > limit { fail Flaw.too_large }
+  if is_cut.size > limit { fail TooLarge {} }
   cuts
 }
 
 // Adds each piece that has the middle of its right-pointing half in the room, as whole ones all do.
 fn Survey.add_inside(self, edit is_cut: Map<Piece, Bool>, limit: Size) {
-  crossings = @crossings(limit)
-  for index in 0..crossings.size by 2 {
-    (strip, way_in) = crossings[index]
-    (_, way_out) = crossings[index + 1]
-    for rung in way_in..way_out {
-      triangle = triangle_above(strip, rung)
-      if triangle.pointing == :right { _ = is_cut.get_or_insert(triangle.plain_piece(), false) }
-    }
+  claim if succeeds and (old is_cut).size <= limit { is_cut.size <= limit }
 
-    if is_cut.size > limit { fail Flaw.too_large }
-  }
+  each_triangle_inside(@crossings(limit), triangle => {
+    invariant if (old is_cut).size <= limit { is_cut.size <= limit }
+
+    if triangle.pointing == :left { return }
+    _ = is_cut.get_or_insert(triangle.plain_piece(), false)
+    if is_cut.size > limit { fail TooLarge {} }
+  })
 }
 
-// Going up each strip, these rungs lead in and out by turns. Two at one rung cancel.
-fn Survey.crossings(self, limit: Size) -> List<(Int, Int)> {
-  var crossings = Set<(Int, Int)>()
+// The crossings of all the walls, in order. Two at one rung cancel.
+fn Survey.crossings(self, limit: Size) -> List<Crossing> {
+  var crossings = Set<Crossing>()
   for wall in @walls.all {
     each_crossing(wall, @side, (strip, rung) => {
       if not crossings.swap_remove((strip, rung)) { crossings.add((strip, rung)) }
     })
 
     // Each of these rungs belongs to a cut piece, and no piece has more than four.
-    if crossings.size > 4 * limit { fail Flaw.too_large }
+    if crossings.size > 4 * limit { fail TooLarge {} }
   }
 
   crossings.into_list().sorted()

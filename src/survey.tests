@@ -29,7 +29,7 @@ test "a room is too large just when its whole and cut pieces are too many" (seed
   count = cut.size + whole.size
   expect survey.layout(limit: count) == survey.layout()
   for limit in [0, cut.size - 1, count / 2, count - 1] {
-    expect survey.layout(limit) fails Flaw.too_large
+    expect survey.layout(limit) fails TooLarge {}
   }
 }
 
