@@ -61,8 +61,6 @@ fn Survey.add_inside(self, edit is_cut: Map<Piece, Bool>, limit: Size) {
   claim if succeeds and (old is_cut).size <= limit { is_cut.size <= limit }
 
   each_triangle_inside(@crossings(limit), triangle => {
-    invariant if (old is_cut).size <= limit { is_cut.size <= limit }
-
     if triangle.pointing == :left { return }
     _ = is_cut.get_or_insert(triangle.plain_piece(), false)
     if is_cut.size > limit { fail TooLarge {} }
