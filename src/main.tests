@@ -6,6 +6,7 @@ import ./command { closet, hall, outcome, pantry, refusal, with_tool }
 const hills: [u8] = embed "../examples/hills.plan"
 const hexagon: [u8] = embed "../examples/hexagon.plan"
 const measured: [u8] = embed "../examples/measured.plan"
+const closet_example: [u8] = embed "../examples/closet.plan"
 const impossible: [u8] = embed "../examples/impossible.plan"
 
 test "the picture is printed or saved, and the counts are reported" with scenarios {
@@ -62,6 +63,7 @@ test "the examples do what README.md says" with scenarios {
     expect outcome("-", hexagon.utf8_lossy()).size == 1
     expect outcome("-", measured.utf8_lossy()).size == 1
     expect run_command("-", input: impossible.utf8_lossy()).exit_code == 1
+    expect run_command("- --cuts", input: closet_example) == run_command("- --cuts", input: closet)
   })
 }
 
